@@ -1,0 +1,20 @@
+// What the engineer supplies: racks, the blocks in them, parity groups, and which racks failed.
+
+// An id is a position in one of the Cluster's lists, which are in the order of the input.
+pub type RackId = Size
+pub type BlockId = Size
+pub type GroupId = Size
+
+pub data Rack { name: Text, has_failed: Bool = false }
+pub data Block { name: Text, rack: RackId }
+
+// Any one member can be rebuilt from all of the others.
+pub data Group { name: Text, members: List<BlockId> }
+
+pub data Cluster { racks: List<Rack>, blocks: List<Block>, groups: List<Group> }
+  where every block in blocks { block.rack < racks.size },
+    every group in groups {
+      every member in group.members { member < blocks.size }
+    }
+
+pub fn Cluster.rack_of(self, block: BlockId) -> read Rack { @racks[@blocks[block].rack] }

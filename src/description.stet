@@ -1,0 +1,157 @@
+// Reads the text that describes a cluster. Its lines may come in any order:
+//
+//     rack A: a1 a2      # the blocks that a rack holds
+//     group g: a1 b1 c1  # a parity group
+//     failed: A          # the racks that failed
+import ./cluster { Block, BlockId, Cluster, Group, Rack, RackId }
+
+pub type Problem =
+  | not_utf8
+  | unprintable
+  | bad_line
+  | block_placed_twice(block: Text, rack: Text)
+  | group_named_twice(Text)
+  | group_too_small(Text)
+  | member_listed_twice(Text)
+  | unknown_block(Text)
+  | unknown_rack(Text)
+
+pub data Mistake { line_number: Int, problem: Problem }
+
+pub fn Problem.message(self) -> Text {
+  match self {
+    :not_utf8 => "the text isn't UTF-8"
+    :unprintable => "a name has a character that can't be printed"
+    :bad_line => "expected `rack NAME: BLOCKS`, `group NAME: BLOCKS` or `failed: RACKS`"
+    :block_placed_twice(block, rack) => "block {block} is already in rack {rack}"
+    :group_named_twice(group) => "there is already a group {group}"
+    :group_too_small(group) => "group {group} needs at least two members"
+    :member_listed_twice(block) => "block {block} is in this group twice"
+    :unknown_block(block) => "block {block} isn't in any rack"
+    :unknown_rack(rack) => "there is no rack {rack}"
+  }
+}
+
+type Subject = rack(Text) | group(Text) | failed
+
+// A line, with the names that follow its colon.
+type Statement { line_number: Int, subject: Subject, names: List<Text> }
+
+const separators = ascii_set(" \t\r,")
+const byte_order_mark = "\u{feff}"
+
+pub fn parse(input: [u8]) -> Cluster {
+  var statements = List<Statement>(), line_number = 0
+  for line in (input.strip_prefix(byte_order_mark) else input).split('\n') {
+    line_number += 1
+    statement = parse_line(line, line_number) catch problem {
+      fail Mistake { line_number, problem }
+    }
+
+    if statement is some(found) { statements.push(found) }
+  }
+
+  // Racks go first, since the other lines refer to them and to their blocks.
+  var draft = Draft {}
+  racks_first = statements.sorted_by(statement => statement.subject is not :rack(_))
+  for statement in racks_first {
+    draft.add(statement) catch problem {
+      fail Mistake { line_number: statement.line_number, problem }
+    }
+  }
+
+  Cluster { racks: draft.racks, blocks: draft.blocks, groups: draft.groups }
+}
+
+// Returns none if the line is blank or is only a comment.
+fn parse_line(line: [u8], line_number: Int) -> Statement? {
+  text = without_comment(line).utf8() else fail Problem.not_utf8
+  if text.is_blank() { return none }
+
+  (head, some(tail)) = text.cut(':') else fail Problem.bad_line
+  subject: Subject = match names_in(head) {
+    ["rack", name] => :rack(name)
+    ["group", name] => :group(name)
+    ["failed"] => :failed
+    else => fail Problem.bad_line
+  }
+
+  Statement { line_number, subject, names: names_in(tail) }
+}
+
+// A # inside a word, as in disk#3, is part of the name.
+fn without_comment(line: [u8]) -> [u8] {
+  for at, byte in line {
+    if byte == '#' and (at == 0 or separators.has(line[at - 1])) { return line[..at] }
+  }
+
+  line
+}
+
+fn names_in(text: Str) -> List<Text> {
+  var names = List<Text>()
+  for name in text.split_in(separators) {
+    for c in name.chars {
+      if is_unprintable(c) { fail Problem.unprintable }
+    }
+
+    if not name.is_empty() { names.push(name) }
+  }
+
+  names
+}
+
+// An SVG file can't hold U+FFFE or U+FFFF, even escaped.
+fn is_unprintable(c: Char) -> Bool { c.is_unsafe_to_print() or Int(c) is 0xfffe | 0xffff }
+
+// A cluster as it's being read.
+type Draft {
+  racks: List<Rack> = [],
+  blocks: List<Block> = [],
+  groups: List<Group> = [],
+  rack_ids: Map<Text, RackId> = Map(),
+  block_ids: Map<Text, BlockId> = Map(),
+  group_names: Set<Text> = Set(),
+}
+
+fn Draft.add(edit self, statement: Statement) {
+  match statement.subject {
+    :rack(name) => @add_to_rack(name, statement.names)
+    :group(name) => @add_group(name, statement.names)
+    :failed => for name in statement.names {
+      rack = @rack_ids.get(name) else fail Problem.unknown_rack(name)
+      @racks[rack].has_failed = true
+    }
+  }
+}
+
+fn Draft.add_to_rack(edit self, name: Str, block_names: [Text]) {
+  rack = @rack_ids.get_or_insert(name, @racks.size)
+  if rack == @racks.size { @racks.push(Rack { name }) }
+
+  for block_name in block_names {
+    if @block_ids.get(block_name) is some(placed) {
+      fail Problem.block_placed_twice(block_name, @racks[@blocks[placed].rack].name)
+    }
+
+    @block_ids[block_name] = @blocks.size
+    @blocks.push(Block { name: block_name, rack })
+  }
+}
+
+fn Draft.add_group(edit self, name: Str, member_names: [Text]) {
+  if @group_names.has(name) { fail Problem.group_named_twice(name) }
+
+  var members = Set<BlockId>()
+  for member_name in member_names {
+    member = @block_ids.get(member_name) else fail Problem.unknown_block(member_name)
+    if members.has(member) { fail Problem.member_listed_twice(member_name) }
+    members.add(member)
+  }
+
+  // A lone member would be rebuilt from nothing.
+  if members.size < 2 { fail Problem.group_too_small(name) }
+
+  @group_names.add(name)
+  @groups.push(Group { name, members: members.keys() })
+}

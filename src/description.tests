@@ -1,0 +1,71 @@
+import tasks
+
+const sample = "rack A: a1 a2\nrack B: b1\ngroup g: a1 b1\nfailed: A\n"
+
+test "reads racks, groups and failures" {
+  expect parse(sample) == Cluster {
+    racks: [Rack { name: "A", has_failed: true }, Rack { name: "B" }],
+    blocks: [
+      Block { name: "a1", rack: 0 },
+      Block { name: "a2", rack: 0 },
+      Block { name: "b1", rack: 1 },
+    ],
+    groups: [Group { name: "g", members: [0, 2] }],
+  }
+}
+
+test "the same cluster can be written in several ways" {
+  text = each(
+    "failed: A\ngroup g: a1 b1\nrack A: a1 a2\nrack B: b1",
+    "rack A: a1\nrack A: a2\nrack B: b1\ngroup g: a1 b1\nfailed: A A\nfailed:",
+    "# hall 2\n\n  rack A :a1,\ta2 # old: a0\nrack B: b1\ngroup g: a1, b1,\nfailed: A",
+    "\u{feff}" + sample.replace("\n", "\r\n"),
+  )
+
+  expect parse(text) == parse(sample)
+}
+
+test "a block's name may have a # or a colon inside it" {
+  expect parse("rack A: disk#3 osd:7 é").blocks.map(block => block.name) == ["disk#3", "osd:7", "é"]
+}
+
+// Returns what the user is told if `line` follows the sample.
+fn complaint_about(line: [u8]) -> Text {
+  _ = parse(concat([sample, line])) catch mistake {
+    expect mistake.line_number == 5
+    return mistake.problem.message()
+  }
+
+  "accepted"
+}
+
+test "each mistake is reported with its line" {
+  expect complaint_about("rack C: c1") == "accepted"
+  expect complaint_about("rack B: a2") == "block a2 is already in rack A"
+  expect complaint_about("group g: a2 b1") == "there is already a group g"
+  expect complaint_about("group h: a2") == "group h needs at least two members"
+  expect complaint_about("group h: a2 a2") == "block a2 is in this group twice"
+  expect complaint_about("group h: a2 A1") == "block A1 isn't in any rack"
+  expect complaint_about("failed: C") == "there is no rack C"
+  expect complaint_about([0xff]) == "the text isn't UTF-8"
+}
+
+test "a line of any other shape is refused" {
+  line = each("rack C c1", "rack: c1", "rack C D: c1", "failed A:", "shelf C: c1", ":")
+  expect complaint_about(line).starts_with("expected `rack NAME: BLOCKS`")
+}
+
+test "a name that would damage a terminal or an SVG file is refused" {
+  name = each("\u{0}", "\u{1b}[0m", "a\u{c}b", "\u{202e}", "\u{fffe}", "\u{ffff}")
+  expect complaint_about("rack C: {name}") == "a name has a character that can't be printed"
+}
+
+test "damaged input is read or refused, with no panic or hang" (position: u16, new_byte: u8?) {
+  var input = copy sample.bytes
+  index = Int(position) % input.size
+  if new_byte is some(byte) { input[index] = byte } else { input.truncate(index) }
+  _ = tasks.isolated(
+    limits: tasks.Limits { cpu: :total(1s), memory: 1 << 28 },
+    () => parse(input).blocks.size catch mistake { mistake.line_number },
+  )
+}
