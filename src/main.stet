@@ -1,10 +1,12 @@
-// The command: reads a cluster's description, and lists the blocks that are missing.
+// The command: reads a cluster's description, and prints the plan to repair it.
 import cli
 import io
 import system
 import ./description
+import ./plan { Plan }
+import ./report
 
-// Lists the blocks of the racks that failed.
+// Finds the order in which the blocks of failed racks can be repaired.
 data Options {
   file: cli.FileOrDash,  // the racks, groups and failures, or - for standard input
 }
@@ -23,8 +25,7 @@ fn run(options: Options) {
     fail Failure.bad_description("line {mistake.line_number}: {mistake.problem.message()}")
   }
 
-  missing = cluster.blocks.filter(block => cluster.racks[block.rack].has_failed)
-  output = missing.map(block => "{block.name}\n").join("")
+  output = report.text_of(Plan(cluster))
   io.with_stdout(add => add(output)) catch e { fail Failure.write_failed("{e}") }
 }
 

@@ -9,7 +9,7 @@ fn with_tool(scene: fn()) {
 
 test "reads a file or standard input" with scenarios {
   with_tool(() => {
-    expect run_command("in") == CommandResult { stdout: "a\n" }
+    expect run_command("in") == CommandResult { stdout: "Wave 1\n  a by g\n" }
     expect run_command("-", input: mirror) == run_command("in")
   })
 }

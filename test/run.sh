@@ -19,7 +19,7 @@ expect_text() {
 }
 
 printf 'rack A: a\nrack B: b\ngroup g: a b\nfailed: A\n' > in
-printf 'a\n' > expected
+printf 'Wave 1\n  a by g\n' > expected
 expect_exit 0 "$PROGRAM" in
 diff expected out
 
