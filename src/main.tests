@@ -2,6 +2,16 @@
 import server/scenarios { CommandResult, run_command }
 
 const mirror = "rack A: a\nrack B: b\ngroup g: a b\nfailed: A\n"
+const mirror_report = """
+  Failed: rack A
+  1 block missing: 1 rebuilt in 1 wave, 0 stuck under this method
+  1 block fetched, 1 across racks (each block counts once)
+
+  Wave 1: 1 repair, 1 new fetch
+    a in rack A, by group g
+      from other racks: b
+
+  """
 
 fn with_tool(scene: fn()) {
   scenarios.run(main, autostart: false, files: [("in", mirror)], scene)
@@ -9,7 +19,7 @@ fn with_tool(scene: fn()) {
 
 test "reads a file or standard input" with scenarios {
   with_tool(() => {
-    expect run_command("in") == CommandResult { stdout: "Wave 1\n  a by g\n" }
+    expect run_command("in") == CommandResult { stdout: mirror_report }
     expect run_command("-", input: mirror) == run_command("in")
   })
 }

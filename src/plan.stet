@@ -2,24 +2,70 @@
 import ./cascade { Fate }
 import ./cluster { BlockId, Cluster, GroupId }
 
-pub data Repair { block: BlockId, group: GroupId }
+pub data Read {
+  block: BlockId,
+  is_cross_rack: Bool,
+  is_repeat: Bool,  // An earlier repair has already fetched the block.
+}
+
+pub data Repair { block: BlockId, group: GroupId, reads: List<Read> }
 pub data Wave { number: Int, repairs: List<Repair> }
 
-pub data Plan { cluster: Cluster, fates: List<Fate>, waves: List<Wave> }
+// These are sets so that a block counts once, however many repairs read it.
+pub data Fetched {
+  blocks: Set<BlockId> = Set(),
+  across_racks: Set<BlockId> = Set(),  // Those that some repair in another rack reads.
+}
+
+pub data Plan { cluster: Cluster, fates: List<Fate>, waves: List<Wave>, fetched: Fetched }
 
 pub fn Plan.new(take cluster: Cluster) -> Plan {
   fates = cascade.fates_of(cluster)
-  waves = waves_of(fates)
-  Plan { cluster, fates, waves }
+  var waves = waves_of(cluster, fates)
+  mark_repeats(edit waves)
+  fetched = fetched_by(cluster, fates)
+  Plan { cluster, fates, waves, fetched }
 }
 
-fn waves_of(fates: [Fate]) -> List<Wave> {
+pub fn Plan.rebuilt_count(self) -> Int { @fates.count(fate => fate is :rebuilt(_, _)) }
+pub fn Plan.stuck_count(self) -> Int { @fates.count(fate => fate is :stuck) }
+
+fn waves_of(cluster: Cluster, fates: [Fate]) -> List<Wave> {
   var waves = List<Wave>()
   for block, fate in fates {
     :rebuilt(number, group) = fate else continue
+    reads = cluster.groups[group].members.filter(member => member != block).map(source => {
+      Read { block: source, is_cross_rack: cluster.is_cross_rack(source, block), is_repeat: false }
+    })
+
     while waves.size < number { waves.push(Wave { number: waves.size + 1, repairs: [] }) }
-    waves[number - 1].repairs.push(Repair { block, group })
+    waves[number - 1].repairs.push(Repair { block, group, reads })
   }
 
   waves
+}
+
+fn mark_repeats(edit waves: [Wave]) {
+  var seen = Set<BlockId>()
+  for edit wave in waves {
+    for edit repair in wave.repairs {
+      for edit source in repair.reads {
+        source.is_repeat = seen.has(source.block)
+        seen.add(source.block)
+      }
+    }
+  }
+}
+
+fn fetched_by(cluster: Cluster, fates: [Fate]) -> Fetched {
+  var fetched = Fetched {}
+  for block, fate in fates {
+    :rebuilt(_, group) = fate else continue
+    for source in cluster.groups[group].members {
+      if source != block { fetched.blocks.add(source) }
+      if cluster.is_cross_rack(source, block) { fetched.across_racks.add(source) }
+    }
+  }
+
+  fetched
 }

@@ -1,15 +1,29 @@
 // Writes a plan as plain text.
-import ./plan { Plan }
+import ./cluster { BlockId, Cluster }
+import ./plan { Plan, Repair }
+import ./wording
 
 pub fn text_of(plan: Plan) -> Text {
-  cluster = plan.cluster
-  var text = ""
+  var text = "{wording.failure(plan)}\n{wording.outcome(plan)}\n{wording.read_totals(plan)}\n"
   for wave in plan.waves {
-    text.add("Wave {wave.number}\n")
-    for repair in wave.repairs {
-      text.add("  {cluster.blocks[repair.block].name} by {cluster.groups[repair.group].name}\n")
-    }
+    text.add("\nWave {wave.number}: {wording.wave_totals(wave)}\n")
+    for repair in wave.repairs { text.add(repair_lines(plan.cluster, repair)) }
   }
 
   text
+}
+
+fn repair_lines(cluster: Cluster, repair: Repair) -> Text {
+  var text = "  {placed(cluster, repair.block)}, by group {cluster.groups[repair.group].name}\n"
+  for (is_cross_rack, origin) in [(true, "other racks"), (false, "the same rack")] {
+    reads = repair.reads.filter(source => source.is_cross_rack == is_cross_rack)
+    names = reads.map(source => cluster.blocks[source.block].name)
+    if not names.is_empty() { text.add("    from {origin}: {names.join(" ")}\n") }
+  }
+
+  text
+}
+
+fn placed(cluster: Cluster, block: BlockId) -> Text {
+  "{cluster.blocks[block].name} in rack {cluster.rack_of(block).name}"
 }

@@ -19,9 +19,8 @@ expect_text() {
 }
 
 printf 'rack A: a\nrack B: b\ngroup g: a b\nfailed: A\n' > in
-printf 'Wave 1\n  a by g\n' > expected
 expect_exit 0 "$PROGRAM" in
-diff expected out
+expect_text out 'a in rack A, by group g'
 
 expect_exit 2 "$PROGRAM" missing
 expect_text err 'no such file or folder'

@@ -1,0 +1,37 @@
+import ./samples { cluster_of }
+
+test "lists each wave's repairs and what they read" {
+  cluster = cluster_of("""
+    rack A: a b; rack B: c; rack S: s t; failed: A B
+    group f: a s t; group g: a b s; group h: b c
+    """)
+
+  expect text_of(Plan(cluster)) == """
+    Failed: racks A, B
+    3 blocks missing: 3 rebuilt in 3 waves, 0 stuck under this method
+    4 blocks fetched, 3 across racks (each block counts once)
+
+    Wave 1: 1 repair, 2 new fetches
+      a in rack A, by group f
+        from other racks: s t
+
+    Wave 2: 1 repair, 1 new fetch
+      b in rack A, by group g
+        from other racks: s
+        from the same rack: a
+
+    Wave 3: 1 repair, 1 new fetch
+      c in rack B, by group h
+        from other racks: b
+
+    """
+}
+
+test "says so if nothing failed" {
+  expect text_of(Plan(cluster_of("rack A: a"))) == """
+    No rack has failed
+    0 blocks missing: 0 rebuilt in 0 waves, 0 stuck under this method
+    0 blocks fetched, 0 across racks (each block counts once)
+
+    """
+}
