@@ -1,6 +1,7 @@
-// Arranges the fates of the blocks as waves of repairs, for the report and the picture.
+// Arranges the fates of the blocks as waves of repairs and knots, for the report and the picture.
 import ./cascade { Fate }
 import ./cluster { BlockId, Cluster, GroupId }
+import ./knots { Leftovers }
 
 pub data Read {
   block: BlockId,
@@ -17,14 +18,21 @@ pub data Fetched {
   across_racks: Set<BlockId> = Set(),  // Those that some repair in another rack reads.
 }
 
-pub data Plan { cluster: Cluster, fates: List<Fate>, waves: List<Wave>, fetched: Fetched }
+pub data Plan {
+  cluster: Cluster,
+  fates: List<Fate>,
+  waves: List<Wave>,
+  fetched: Fetched,
+  leftovers: Leftovers,
+}
 
 pub fn Plan.new(take cluster: Cluster) -> Plan {
   fates = cascade.fates_of(cluster)
   var waves = waves_of(cluster, fates)
   mark_repeats(edit waves)
   fetched = fetched_by(cluster, fates)
-  Plan { cluster, fates, waves, fetched }
+  leftovers = knots.leftovers_of(cluster, fates)
+  Plan { cluster, fates, waves, fetched, leftovers }
 }
 
 pub fn Plan.rebuilt_count(self) -> Int { @fates.count(fate => fate is :rebuilt(_, _)) }

@@ -1,5 +1,6 @@
 // Writes a plan as plain text.
 import ./cluster { BlockId, Cluster }
+import ./knots { Leftovers }
 import ./plan { Plan, Repair }
 import ./wording
 
@@ -9,6 +10,8 @@ pub fn text_of(plan: Plan) -> Text {
     text.add("\nWave {wave.number}: {wording.wave_totals(wave)}\n")
     for repair in wave.repairs { text.add(repair_lines(plan.cluster, repair)) }
   }
+
+  if plan.stuck_count() > 0 { text.add(stuck_lines(plan.cluster, plan.leftovers)) }
 
   text
 }
@@ -20,6 +23,26 @@ fn repair_lines(cluster: Cluster, repair: Repair) -> Text {
     names = reads.map(source => cluster.blocks[source.block].name)
     if not names.is_empty() { text.add("    from {origin}: {names.join(" ")}\n") }
   }
+
+  text
+}
+
+fn stuck_lines(cluster: Cluster, leftovers: Leftovers) -> Text {
+  var text = "\n{wording.stuck_heading}\n"
+  for sentence in wording.stuck_explanation { text.add("  {sentence}\n") }
+
+  for index, knot in leftovers.knots {
+    text.add("\nKnot {index + 1}: {wording.knot_totals(knot)}\n")
+    for block in knot.blocks { text.add("  {placed(cluster, block)}\n") }
+    for binding in knot.bindings {
+      name = cluster.groups[binding.group].name
+      stuck = binding.stuck.map(block => cluster.blocks[block].name).join(" ")
+      text.add("  group {name} has {wording.shortfall(cluster, binding)}: {stuck}\n")
+    }
+  }
+
+  if not leftovers.ungrouped.is_empty() { text.add("\n{wording.ungrouped_heading}\n") }
+  for block in leftovers.ungrouped { text.add("  {placed(cluster, block)}\n") }
 
   text
 }

@@ -35,3 +35,26 @@ test "says so if nothing failed" {
 
     """
 }
+
+test "lists what is stuck, without calling it lost" {
+  cluster = cluster_of("rack A: a b c; rack S: s; failed: A; group f: a b s; group g: b a")
+  expect text_of(Plan(cluster)) == """
+    Failed: rack A
+    3 blocks missing: 0 rebuilt in 0 waves, 3 stuck under this method
+    0 blocks fetched, 0 across racks (each block counts once)
+
+    Stuck under this method
+      No group here has exactly one member missing, so repair from one group at a time stops.
+      Solving several groups together, or another copy, may still recover these blocks.
+
+    Knot 1: 2 blocks bound by 2 groups
+      a in rack A
+      b in rack A
+      group f has 2 of 3 missing: a b
+      group g has 2 of 2 missing: b a
+
+    In no parity group
+      c in rack A
+
+    """
+}

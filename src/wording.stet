@@ -1,5 +1,16 @@
 // The sentences that the report and the picture share.
+import ./cluster { Cluster }
+import ./knots { Binding, Knot }
 import ./plan { Plan, Wave }
+
+pub const stuck_heading = "Stuck under this method"
+
+pub const stuck_explanation = [
+  "No group here has exactly one member missing, so repair from one group at a time stops.",
+  "Solving several groups together, or another copy, may still recover these blocks.",
+]
+
+pub const ungrouped_heading = "In no parity group"
 
 pub fn failure(plan: Plan) -> Text {
   names = plan.cluster.racks.filter(rack => rack.has_failed).map(rack => rack.name)
@@ -27,6 +38,14 @@ pub fn wave_totals(wave: Wave) -> Text {
   fetches = wave.repairs.sum(repair => repair.reads.count(source => not source.is_repeat))
   repairs = wave.repairs.size.with_noun("repair", "repairs")
   "{repairs}, {fetches.with_noun("new fetch", "new fetches")}"
+}
+
+pub fn knot_totals(knot: Knot) -> Text {
+  "{blocks(knot.blocks.size)} bound by {knot.bindings.size.with_noun("group", "groups")}"
+}
+
+pub fn shortfall(cluster: Cluster, binding: Binding) -> Text {
+  "{binding.stuck.size} of {cluster.groups[binding.group].members.size} missing"
 }
 
 fn blocks(count: Int) -> Text { count.with_noun("block", "blocks") }
