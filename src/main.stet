@@ -1,14 +1,16 @@
-// The command: reads a cluster's description, and prints the plan to repair it.
+// The command: reads a cluster's description, and draws the plan to repair it.
 import cli
 import io
 import system
 import ./description
+import ./picture
 import ./plan { Plan }
 import ./report
 
-// Finds the order in which the blocks of failed racks can be repaired.
+// Draws, as SVG, the order in which the blocks of failed racks can be repaired.
 data Options {
   file: cli.FileOrDash,  // the racks, groups and failures, or - for standard input
+  text: Bool,            // write the plan as text, in place of the picture
 }
 
 Options is cli.Cli { file as "FILE" }
@@ -25,7 +27,8 @@ fn run(options: Options) {
     fail Failure.bad_description("line {mistake.line_number}: {mistake.problem.message()}")
   }
 
-  output = report.text_of(Plan(cluster))
+  plan = Plan(cluster)
+  output = if options.text { report.text_of(plan) } else { picture.svg_of(plan) }
   io.with_stdout(add => add(output)) catch e { fail Failure.write_failed("{e}") }
 }
 

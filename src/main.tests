@@ -19,7 +19,8 @@ fn with_tool(scene: fn()) {
 
 test "reads a file or standard input" with scenarios {
   with_tool(() => {
-    expect run_command("in") == CommandResult { stdout: mirror_report }
+    expect run_command("in --text") == CommandResult { stdout: mirror_report }
+    expect run_command("in").stdout.starts_with("<svg ")
     expect run_command("-", input: mirror) == run_command("in")
   })
 }

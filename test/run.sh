@@ -19,8 +19,11 @@ expect_text() {
 }
 
 printf 'rack A: a\nrack B: b\ngroup g: a b\nfailed: A\n' > in
-expect_exit 0 "$PROGRAM" in
+expect_exit 0 "$PROGRAM" in --text
 expect_text out 'a in rack A, by group g'
+
+expect_exit 0 "$PROGRAM" in
+python3 -c 'import xml.dom.minidom as dom; dom.parse("out")'
 
 expect_exit 2 "$PROGRAM" missing
 expect_text err 'no such file or folder'

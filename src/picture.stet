@@ -1,0 +1,68 @@
+// Lays out the whole page.
+import unicode/wrapping
+import ./chip { Chip }
+import ./cluster { Rack }
+import ./figure { Figure, Font, flow, framed, label }
+import ./plan { Plan }
+import ./svg
+import ./wording
+
+const title = "Storage repair cascade"
+const min_width = 900
+const section_gap = 32
+const panel_padding = 12
+
+pub fn svg_of(plan: Plan) -> Text { svg.document(page_of(plan), title) }
+
+fn page_of(plan: Plan) -> Figure {
+  var page = header(plan)
+  page.place_below(legend(), 16)
+  if not plan.cluster.racks.is_empty() { page.place_below(racks(plan, min_width), section_gap) }
+  page
+}
+
+fn header(plan: Plan) -> Figure {
+  var figure = label(:title, title)
+  failure = wrapping.at_spaces(wording.failure(plan), F64(min_width), line => {
+    F64(Font.name.width_of(line))
+  })
+
+  for line in failure { figure.place_below(label(:name, line), 6) }
+  figure.place_below(label(:prose, wording.outcome(plan)), 6)
+  figure.place_below(label(:prose, wording.read_totals(plan)), 3)
+  figure
+}
+
+fn legend() -> Figure {
+  chips = [
+    Chip { skin: :survivor, name: "survivor", note: "its rack" },
+    Chip { skin: :rebuilt, name: "rebuilt", note: "in wave 1", wave: 1 },
+    Chip { skin: :stuck, name: "stuck" },
+    Chip { skin: :unread, name: "survivor", note: "not read" },
+  ]
+
+  flow(chips.map(chip => chip.draw()), min_width, 10)
+}
+
+// Shows every block in its rack, including the survivors that no repair reads.
+fn racks(plan: Plan, width: Int) -> Figure {
+  var contents = List.filled(plan.cluster.racks.size, List<Figure>())
+  for id, block in plan.cluster.blocks {
+    contents[block.rack].push(Chip { ..Chip.of_block(plan, id), note: "" }.draw())
+  }
+
+  var panels = List<Figure>()
+  for id, chips in take contents {
+    panels.push(rack_panel(plan.cluster.racks[id], chips, width))
+  }
+
+  var figure = label(:heading, "Racks")
+  figure.place_below(flow(panels, width, 12), 10)
+  figure
+}
+
+fn rack_panel(rack: Rack, take chips: List<Figure>, max_width: Int) -> Figure {
+  var content = label(:name, if rack.has_failed { "{rack.name} (failed)" } else { rack.name })
+  content.place_below(flow(chips, max_width - 2 * panel_padding, 5), 6)
+  framed(content, if rack.has_failed { :failed_panel } else { :panel }, panel_padding)
+}

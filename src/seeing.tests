@@ -1,0 +1,44 @@
+// Reads a figure the way that a person would, by what is drawn where.
+import ./figure { Figure, Rect, Skin }
+
+pub fn holds(outer: Rect, inner: Rect) -> Bool {
+  outer.x <= inner.x
+    and inner.x + inner.width <= outer.x + outer.width
+    and outer.y <= inner.y
+    and inner.y + inner.height <= outer.y + outer.height
+}
+
+pub fn overlaps(a: Rect, b: Rect) -> Bool {
+  a.x < b.x + b.width and b.x < a.x + a.width and a.y < b.y + b.height and b.y < a.y + a.height
+}
+
+pub fn boxes(figure: Figure, skins: [Skin]) -> List<Rect> {
+  figure.shapes.filter_map(shape => {
+    if shape is :box(rect, skin) and skins.has(skin) { rect } else { none }
+  })
+}
+
+pub fn names_in(figure: Figure, area: Rect) -> List<Text> {
+  figure.shapes.filter_map(shape => {
+    if shape is :label(rect, :name, text) and holds(area, rect) { text } else { none }
+  })
+}
+
+// Everything is inside the figure, and a shape only covers a box that holds all of it.
+pub fn expect_nothing_hidden(figure: Figure) {
+  whole = Rect { x: 0, y: 0, width: figure.width, height: figure.height }
+  var drawn = List<(Rect, Bool)>()
+  for shape in figure.shapes {
+    (rect, is_box) = match shape {
+      :box(area, _) => (area, true)
+      :label(area, _, _) => (area, false)
+    }
+
+    expect holds(whole, rect)
+    for (under, may_hold) in drawn {
+      if overlaps(under, rect) { expect may_hold and holds(under, rect) and under != rect }
+    }
+
+    drawn.push((rect, is_box))
+  }
+}

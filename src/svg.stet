@@ -1,0 +1,40 @@
+// Writes a figure as an SVG file.
+import markup
+import ./figure { Figure, Shape }
+
+const style: Html = embed "style.html"
+const margin = 32
+
+pub fn document(figure: Figure, title: Str) -> Text {
+  width = figure.width + 2 * margin
+  height = figure.height + 2 * margin
+  elements = figure.shapes.map(shape => element(shape))
+  file: Html = """
+    <svg xmlns="http://www.w3.org/2000/svg" width="{width}" height="{height}" viewBox="0 0 {width} {height}">
+    <title>{title}</title>
+    {style}<rect class="page" width="{width}" height="{height}"/>
+    <g transform="translate({margin} {margin})">
+    {elements}</g>
+    </svg>
+
+    """
+
+  file.xml()
+}
+
+fn element(shape: Shape) -> Html {
+  match shape {
+    :box(rect, skin) => """
+      <rect class="{skin}" x="{rect.x}" y="{rect.y}" width="{rect.width}" height="{rect.height}" rx="{skin.corner_radius}"/>
+
+      """
+    :label(rect, font, text) => {
+      // This centers the capitals, which are about 0.72 of the font's size.
+      baseline = rect.y + (rect.height * 50 + font.size * 36 + 50) / 100
+      """
+        <text class="{font}" x="{rect.x}" y="{baseline}" font-size="{font.size}">{text}</text>
+
+        """
+    }
+  }
+}
