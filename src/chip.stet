@@ -1,4 +1,5 @@
 // A chip is how a block is drawn, wherever it appears: its name, colored by its fate.
+// The groups in a knot are chips too.
 import ./cluster { BlockId }
 import ./figure { Figure, Skin, box, label }
 import ./plan { Plan }

@@ -4,10 +4,12 @@ import unicode
 pub data Point { x: Int, y: Int }
 pub data Rect { x: Int, y: Int, width: Int, height: Int }
 
-// The cases of Skin and Font are also the classes in style.html.
+// The cases of Skin, Font and Stroke are also the classes in style.html.
 pub table Skin | corner_radius: Int {
   panel        | 10
   failed_panel | 10
+  knot_panel   | 10
+  group        | 12
   unread       | 5
   survivor     | 5
   rebuilt      | 5
@@ -27,10 +29,15 @@ pub table Font | size: Int | advance: Int {
   wave_number  | 10        | 61
 }
 
-pub type Shape = box(Rect, Skin) | label(Rect, Font, Text)
+pub type Stroke = | binds
+
+// A wire runs from left to right.
+pub type Shape = box(Rect, Skin) | label(Rect, Font, Text) | wire(start: Point, end: Point, Stroke)
 
 // Later shapes are drawn over earlier ones.
 pub data Figure { width: Int = 0, height: Int = 0, shapes: List<Shape> = [] }
+
+pub fn Point.moved_by(self, offset: Point) -> Point { Point { x: @x + offset.x, y: @y + offset.y } }
 
 pub fn Font.width_of(self, text: Str) -> Int {
   (unicode.display_width(text) * @size * @advance).ceil_div(100)
@@ -68,6 +75,10 @@ fn Shape.shift(edit self, x: Int, y: Int) {
     :box(rect, _) | :label(rect, _, _) => {
       rect.x += x
       rect.y += y
+    }
+    :wire(start, end, _) => {
+      start = start.moved_by(Point { x, y })
+      end = end.moved_by(Point { x, y })
     }
   }
 }

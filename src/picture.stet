@@ -3,6 +3,7 @@ import unicode/wrapping
 import ./chip { Chip }
 import ./cluster { Rack }
 import ./figure { Figure, Font, flow, framed, label }
+import ./knot_view
 import ./plan { Plan }
 import ./svg
 import ./wording
@@ -17,6 +18,10 @@ pub fn svg_of(plan: Plan) -> Text { svg.document(page_of(plan), title) }
 fn page_of(plan: Plan) -> Figure {
   var page = header(plan)
   page.place_below(legend(), 16)
+  if plan.stuck_count() > 0 {
+    page.place_below(knot_view.draw(plan, min_width), section_gap)
+  }
+
   if not plan.cluster.racks.is_empty() { page.place_below(racks(plan, min_width), section_gap) }
   page
 }

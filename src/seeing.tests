@@ -1,5 +1,5 @@
 // Reads a figure the way that a person would, by what is drawn where.
-import ./figure { Figure, Rect, Skin }
+import ./figure { Figure, Point, Rect, Skin, Stroke }
 
 pub fn holds(outer: Rect, inner: Rect) -> Bool {
   outer.x <= inner.x
@@ -24,7 +24,23 @@ pub fn names_in(figure: Figure, area: Rect) -> List<Text> {
   })
 }
 
-// Everything is inside the figure, and a shape only covers a box that holds all of it.
+pub fn wires(figure: Figure, strokes: [Stroke]) -> List<(Point, Point)> {
+  figure.shapes.filter_map(shape => {
+    if shape is :wire(start, end, stroke) and strokes.has(stroke) { (start, end) } else { none }
+  })
+}
+
+fn chips(figure: Figure) -> List<Rect> { boxes(figure, [:survivor, :rebuilt, :stuck, :group]) }
+
+// Returns the name of the chip that touches this point.
+pub fn name_at(figure: Figure, point: Point) -> Text {
+  spot = Rect { x: point.x, y: point.y, width: 0, height: 0 }
+  touching = chips(figure).filter(area => holds(area, spot))
+  touching.flat_map(area => names_in(figure, area)).join(" and ")
+}
+
+// Everything is inside the figure, a shape only covers a box that holds all of it, and no wire
+// crosses a chip.
 pub fn expect_nothing_hidden(figure: Figure) {
   whole = Rect { x: 0, y: 0, width: figure.width, height: figure.height }
   var drawn = List<(Rect, Bool)>()
@@ -32,6 +48,7 @@ pub fn expect_nothing_hidden(figure: Figure) {
     (rect, is_box) = match shape {
       :box(area, _) => (area, true)
       :label(area, _, _) => (area, false)
+      :wire(_, _, _) => continue
     }
 
     expect holds(whole, rect)
@@ -40,5 +57,12 @@ pub fn expect_nothing_hidden(figure: Figure) {
     }
 
     drawn.push((rect, is_box))
+  }
+
+  obstacles = chips(figure)
+  for (start, end) in wires(figure, Stroke.all) {
+    height = (end.y - start.y).abs()
+    span = Rect { x: start.x, y: min(start.y, end.y), width: end.x - start.x, height }
+    expect span.width > 0 and holds(whole, span) and not obstacles.any(area => overlaps(area, span))
   }
 }

@@ -36,5 +36,12 @@ fn element(shape: Shape) -> Html {
 
         """
     }
+    :wire(start, end, stroke) => {
+      middle = (start.x + end.x) / 2
+      """
+        <path class="{stroke}" d="M{start.x} {start.y}C{middle} {start.y} {middle} {end.y} {end.x} {end.y}"/>
+
+        """
+    }
   }
 }
