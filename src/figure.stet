@@ -6,6 +6,7 @@ pub data Rect { x: Int, y: Int, width: Int, height: Int }
 
 // The cases of Skin, Font and Stroke are also the classes in style.html.
 pub table Skin | corner_radius: Int {
+  band         | 12
   panel        | 10
   failed_panel | 10
   knot_panel   | 10
@@ -29,10 +30,21 @@ pub table Font | size: Int | advance: Int {
   wave_number  | 10        | 61
 }
 
-pub type Stroke = | binds
+pub type Stroke =
+  | cross_rack
+  | cross_rack_again
+  | same_rack
+  | same_rack_again
+  | rebuilds
+  | unlocks
+  | binds
 
 // A wire runs from left to right.
-pub type Shape = box(Rect, Skin) | label(Rect, Font, Text) | wire(start: Point, end: Point, Stroke)
+pub type Shape =
+  | box(Rect, Skin)
+  | label(Rect, Font, Text)
+  | parity_sign(Rect)
+  | wire(start: Point, end: Point, Stroke)
 
 // Later shapes are drawn over earlier ones.
 pub data Figure { width: Int = 0, height: Int = 0, shapes: List<Shape> = [] }
@@ -72,7 +84,7 @@ pub fn Figure.place_below(edit self, take part: Figure, gap: Int) {
 
 fn Shape.shift(edit self, x: Int, y: Int) {
   match edit self {
-    :box(rect, _) | :label(rect, _, _) => {
+    :box(rect, _) | :label(rect, _, _) | :parity_sign(rect) => {
       rect.x += x
       rect.y += y
     }

@@ -2,10 +2,11 @@
 import unicode/wrapping
 import ./chip { Chip }
 import ./cluster { Rack }
-import ./figure { Figure, Font, flow, framed, label }
+import ./figure { Figure, Font, Point, Stroke, flow, framed, label }
 import ./knot_view
 import ./plan { Plan }
 import ./svg
+import ./wave_view
 import ./wording
 
 const title = "Storage repair cascade"
@@ -18,11 +19,11 @@ pub fn svg_of(plan: Plan) -> Text { svg.document(page_of(plan), title) }
 fn page_of(plan: Plan) -> Figure {
   var page = header(plan)
   page.place_below(legend(), 16)
-  if plan.stuck_count() > 0 {
-    page.place_below(knot_view.draw(plan, min_width), section_gap)
-  }
+  if not plan.waves.is_empty() { page.place_below(wave_view.draw(plan), section_gap) }
 
-  if not plan.cluster.racks.is_empty() { page.place_below(racks(plan, min_width), section_gap) }
+  width = max(page.width, min_width)
+  if plan.stuck_count() > 0 { page.place_below(knot_view.draw(plan, width), section_gap) }
+  if not plan.cluster.racks.is_empty() { page.place_below(racks(plan, width), section_gap) }
   page
 }
 
@@ -46,7 +47,22 @@ fn legend() -> Figure {
     Chip { skin: :unread, name: "survivor", note: "not read" },
   ]
 
-  flow(chips.map(chip => chip.draw()), min_width, 10)
+  wires = [
+    wire_key(:cross_rack, "read from another rack"),
+    wire_key(:same_rack, "read within the rack"),
+    wire_key(:cross_rack_again, "dotted: already fetched"),
+    wire_key(:unlocks, "unlocks a repair in the next wave"),
+  ]
+
+  var figure = flow(chips.map(chip => chip.draw()), min_width, 10)
+  figure.place_below(flow(wires, min_width, 10), 10)
+  figure
+}
+
+fn wire_key(stroke: Stroke, meaning: Str) -> Figure {
+  var figure = Figure { shapes: [:wire(Point { x: 0, y: 8 }, Point { x: 26, y: 8 }, stroke)] }
+  figure.place_centered(label(:caption, meaning), 32, 8)
+  figure
 }
 
 // Shows every block in its rack, including the survivors that no repair reads.

@@ -47,7 +47,7 @@ pub fn expect_nothing_hidden(figure: Figure) {
   for shape in figure.shapes {
     (rect, is_box) = match shape {
       :box(area, _) => (area, true)
-      :label(area, _, _) => (area, false)
+      :label(area, _, _) | :parity_sign(area) => (area, false)
       :wire(_, _, _) => continue
     }
 

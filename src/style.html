@@ -1,5 +1,6 @@
 <style>
   .page { fill: #f7f5f0 }
+  .band { fill: #ece9e1 }
   .panel { fill: #fff; stroke: #dcd8ce }
   .failed_panel { fill: #fff; stroke: #4a5560; stroke-width: 1.5 }
   .knot_panel { fill: #fffafa; stroke: #e5b4bd }
@@ -10,6 +11,11 @@
   .stuck { fill: #fde3e6; stroke: #c23552; stroke-width: 1.4; stroke-dasharray: 4 2.5 }
   .badge { fill: #116e57 }
   path { fill: none; stroke-width: 1.6 }
+  .cross_rack, .cross_rack_again { stroke: #dd7a0b }
+  .same_rack, .same_rack_again { stroke: #4a5560 }
+  .cross_rack_again, .same_rack_again { stroke-dasharray: 2 3 }
+  .rebuilds, .unlocks { stroke: #16866a; stroke-width: 2.2 }
+  .parity_sign { fill: #fff; stroke: #1f2933; stroke-width: 1.5 }
   .binds { stroke: #c23552 }
   text { fill: #1f2933; font-family: Helvetica, Arial, "Liberation Sans", sans-serif }
   .name, .note, .wave_number { font-family: Menlo, "DejaVu Sans Mono", Consolas, monospace }

@@ -36,6 +36,15 @@ fn element(shape: Shape) -> Html {
 
         """
     }
+    :parity_sign(rect) => {
+      radius = rect.width / 2
+      (x, y) = (rect.x + radius, rect.y + radius)
+      """
+        <circle class="parity_sign" cx="{x}" cy="{y}" r="{radius}"/>
+        <path class="parity_sign" d="M{rect.x} {y}h{rect.width}M{x} {rect.y}v{rect.height}"/>
+
+        """
+    }
     :wire(start, end, stroke) => {
       middle = (start.x + end.x) / 2
       """
