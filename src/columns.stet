@@ -60,6 +60,12 @@ fn tops_of(nodes: [Node], links: [Link], gap: Int) -> List<Int> {
 
   heights = nodes.map(node => node.figure.height + gap)
   var tops = List.filled(nodes.size, 0)
+  for column in columns {
+    for at in 1..column.size {
+      tops[column[at]] = tops[column[at - 1]] + heights[column[at - 1]]
+    }
+  }
+
   for _ in 0..passes {
     for edit column in columns { settle(edit column, edit tops, heights, from_left) }
     for edit column in reverse columns { settle(edit column, edit tops, heights, from_right) }

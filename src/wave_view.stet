@@ -15,14 +15,21 @@ const heading_height = 60
 const card_gap = 12
 
 pub fn draw(plan: Plan) -> Figure {
+  if plan.waves.is_empty() { return Figure {} }
+
   widths = plan.waves.map(wave => Widths.of_wave(plan, wave))
+  var network = network_of(plan, widths)
+  pitch = widths[0].whole + card_gap
+  extra_columns = network.widen_first_wave(pitch)
+
   band_widths = List.filled_by(widths.size, index => {
-    max(widths[index].whole, heading(plan.waves[index]).width) + 2 * band_padding
+    cards_width = widths[index].whole + if index == 0 { extra_columns * pitch } else { 0 }
+    max(cards_width, heading(plan.waves[index]).width) + 2 * band_padding
   })
 
   lefts = columns.lefts_of(band_widths, band_gap)
-  Network { nodes, links } = take network_of(plan, widths)
-  cards = columns.arrange(nodes, links, lefts, card_gap)
+  column_lefts = List.filled_by(extra_columns + 1, column => column * pitch) + lefts[1..]
+  cards = columns.arrange(take network.nodes, network.links, column_lefts, card_gap)
 
   var figure = Figure {}
   for index, wave in plan.waves {
@@ -64,3 +71,40 @@ fn network_of(plan: Plan, widths: [Widths]) -> Network {
 
   network
 }
+
+// A first wave is often far larger than the rest, and most of its cards have no wires. This spreads
+// those over extra columns at the left, and returns how many it added. The wired cards stay in the
+// wave's last column, next to the second wave.
+fn Network.widen_first_wave(edit self, pitch: Int) -> Size {
+  wired = Set.of(@links.map(link => link.left.node))
+  var wired_height = 0, whole_height = 0, loose = List<Size>()
+  for id, node in @nodes {
+    if node.column > 0 { continue }
+    whole_height += room_for(node)
+    if wired.has(id) { wired_height += room_for(node) } else { loose.push(id) }
+  }
+
+  // Aim for a band that's half as wide again as it is tall, but leave no column nearly empty.
+  wanted = (3 * whole_height / (2 * pitch)).isqrt()
+  useful = if wired_height == 0 {
+    loose.size
+  } else {
+    min(loose.size + 1, whole_height / wired_height)
+  }
+
+  extra = max(min(wanted, useful), 1) - 1
+
+  for edit node in @nodes { node.column += extra }
+
+  var heights = List.filled(extra + 1, 0)
+  heights[extra] = wired_height
+  for id in loose {
+    shortest = heights.find_min_by(height => height) else panic("there is always a column")
+    @nodes[id].column = shortest
+    heights[shortest] += room_for(@nodes[id])
+  }
+
+  extra
+}
+
+fn room_for(node: Node) -> Int { node.figure.height + card_gap }

@@ -1,6 +1,6 @@
 import ./figure { Stroke }
-import ./samples { random_cluster }
-import ./seeing { boxes, holds, name_at, names_in, wires }
+import ./samples { cluster_of, random_cluster }
+import ./seeing { boxes, expect_nothing_hidden, holds, name_at, names_in, wires }
 
 test "each repair is in its wave's band, with its group, its reads and its block" {
   plan = Plan(random_cluster(u64(each(0..200))))
@@ -50,4 +50,15 @@ test "the wires of the reads agree with the totals" {
   crossed = plan.fetched.across_racks.map(block => plan.cluster.blocks[block].name)
   expect blocks_read_by(figure, [:cross_rack, :same_rack]).sorted() == fetched.sorted()
   expect Set.of(blocks_read_by(figure, [:cross_rack, :cross_rack_again])) == Set.of(crossed)
+}
+
+test "a large first wave is spread out, and isn't one tall column" {
+  var text = "rack S: s; failed: A" + each("", "; rack A: late; group last: late b0 b7")
+  for id in 0..100 { text.add("; rack A: b{id}; group g{id}: b{id} s") }
+
+  figure = draw(Plan(cluster_of(text)))
+  first_band = boxes(figure, [:band])[0]
+  expect first_band.height <= first_band.width <= 2 * first_band.height
+  expect boxes(figure, [:panel]).count(area => holds(first_band, area)) == 100
+  expect_nothing_hidden(figure)
 }
