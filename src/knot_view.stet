@@ -7,7 +7,6 @@ import ./knots { Knot }
 import ./plan { Plan }
 import ./wording
 
-const column_gap = 48
 const row_gap = 18
 const padding = 16
 
@@ -67,7 +66,15 @@ fn tangle(plan: Plan, knot: Knot) -> Figure {
     }
   })
 
-  columns.arrange(nodes, links, columns.lefts_of(widths, column_gap), row_gap)
+  columns.arrange(nodes, links, columns.lefts_of(widths, column_gap(column_of)), row_gap)
+}
+
+// Tall columns have steep wires between them, which need more room to be told apart.
+fn column_gap(column_of: [Size]) -> Int {
+  var sizes = Map<Size, Int>()
+  for column in column_of { sizes.increment(column) }
+  tallest = sizes.values().max() else panic("a knot has blocks")
+  16 + (800 * tallest).isqrt()
 }
 
 fn distances_from_an_end(node_count: Size, ties: [(Size, Size)]) -> List<Size> {
