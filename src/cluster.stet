@@ -32,3 +32,14 @@ pub fn Cluster.groups_by_block(self) -> List<List<GroupId>> {
 
   groups_of
 }
+
+pub data UnknownRack { name: Text }
+
+// Makes these the racks that have failed, in place of any others.
+pub fn Cluster.set_failed(edit self, names: [Text]) {
+  for name in names {
+    if not @racks.any(rack => rack.name == name) { fail UnknownRack { name } }
+  }
+
+  for edit rack in @racks { rack.has_failed = names.has(rack.name) }
+}

@@ -2,6 +2,7 @@
 import cli
 import io
 import system
+import ./cluster { Cluster }
 import ./description
 import ./picture
 import ./plan { Plan }
@@ -9,27 +10,51 @@ import ./report
 
 // Draws, as SVG, the order in which the blocks of failed racks can be repaired.
 data Options {
-  file: cli.FileOrDash,  // the racks, groups and failures, or - for standard input
+  file: cli.FileOrDash,  // lines of `rack A: BLOCKS`, `group G: BLOCKS` and `failed: RACKS`
+  failed: List<Text>,    // racks that failed, in place of those that FILE gives
+  out: cli.File?,        // save to this file, in place of printing
   text: Bool,            // write the plan as text, in place of the picture
 }
 
-Options is cli.Cli { file as "FILE" }
+Options is cli.Cli {
+  file as "FILE", failed as "-f --failed RACK,...", out as "-o --out"
+}
 
 // The ways that a run can fail. Each one holds the message for the user.
-type Failure = bad_description(Text) | read_failed(Text) | write_failed(Text)
+type Failure = bad_description(Text) | bad_option(Text) | read_failed(Text) | write_failed(Text)
 
 fn run(options: Options) {
+  plan = Plan(read_cluster(options))
+  output = if options.text { report.text_of(plan) } else { picture.svg_of(plan) }
+  write_output(options, output) catch io.Error(e) { fail Failure.write_failed("{e}") }
+}
+
+fn read_cluster(options: Options) -> Cluster {
   input = io.reader_or_stdin(options.file.path()).read_all() catch e {
     fail Failure.read_failed("{e}")
   }
 
-  cluster = description.parse(input) catch mistake {
+  var cluster = description.parse(input) catch mistake {
     fail Failure.bad_description("line {mistake.line_number}: {mistake.problem.message()}")
   }
 
-  plan = Plan(cluster)
-  output = if options.text { report.text_of(plan) } else { picture.svg_of(plan) }
-  io.with_stdout(add => add(output)) catch e { fail Failure.write_failed("{e}") }
+  if not options.failed.is_empty() {
+    names = options.failed.flat_map(list => list.split(',').map(name => copy name.trim()))
+    cluster.set_failed(names) catch unknown {
+      fail Failure.bad_option("--failed: there is no rack \"{unknown.name}\"")
+    }
+  }
+
+  cluster
+}
+
+fn write_output(options: Options, output: Str) {
+  out = options.out?.path()
+  if out is some(target) and options.file.path() is some(input) and io.is_same_file(target, input) {
+    fail Failure.bad_option("--out would overwrite the input")
+  }
+
+  io.save_or_print(out, add => add(output))
 }
 
 fn report_error(exit_code: u8, message: Str) -> u8 {
@@ -41,7 +66,7 @@ fn main() -> u8 {
   run(options) catch failure {
     return match failure {
       :bad_description(message) => report_error(1, message)
-      :read_failed(message) => report_error(2, message)
+      :bad_option(message) | :read_failed(message) => report_error(2, message)
       :write_failed(message) => report_error(3, message)
     }
   }

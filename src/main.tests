@@ -1,5 +1,5 @@
 // These tests run the real main on a simulated machine.
-import server/scenarios { CommandResult, run_command }
+import server/scenarios { CommandResult, read_file, run_command }
 
 const mirror = "rack A: a\nrack B: b\ngroup g: a b\nfailed: A\n"
 const mirror_report = """
@@ -31,5 +31,36 @@ test "a mistake in the description exits with 1, and an unreadable file with 2" 
       == CommandResult { exit_code: 1, stderr: "repair-cascade: line 2: there is no rack B\n" }
     expect run_command("x")
       == CommandResult { exit_code: 2, stderr: "repair-cascade: \"x\": no such file or folder\n" }
+  })
+}
+
+test "--failed replaces the failures in the file" with scenarios {
+  with_tool(() => {
+    expect run_command("in --text --failed B").stdout.contains("b in rack B, by group g")
+
+    both = run_command("in --text -f B,A")
+    expect both.exit_code == 0 and both.stdout.contains("0 rebuilt in 0 waves, 2 stuck")
+    expect run_command("in --text -f A -f B") == both
+    expect run_command("in -f A,C") == CommandResult {
+      exit_code: 2,
+      stderr: "repair-cascade: --failed: there is no rack \"C\"\n",
+    }
+  })
+}
+
+test "--out saves what would have been printed" with scenarios {
+  with_tool(() => {
+    expect run_command("in -o plan.svg") == CommandResult {}
+    expect read_file("plan.svg") == run_command("in").stdout
+    expect run_command("in -o nowhere/plan.svg").exit_code == 3
+  })
+}
+
+test "--out may not name FILE, and a run that fails saves nothing" with scenarios {
+  with_tool(() => {
+    expect run_command("in -o ./in")
+      == CommandResult { exit_code: 2, stderr: "repair-cascade: --out would overwrite the input\n" }
+    expect run_command("- -o in", input: "nonsense").exit_code == 1
+    expect read_file("in") == mirror
   })
 }
