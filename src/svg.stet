@@ -8,18 +8,17 @@ const margin = 32
 pub fn document(figure: Figure, title: Str) -> Text {
   width = figure.width + 2 * margin
   height = figure.height + 2 * margin
-  elements = figure.shapes.map(shape => element(shape))
-  file: Html = """
+  opening: Html = """
     <svg xmlns="http://www.w3.org/2000/svg" width="{width}" height="{height}" viewBox="0 0 {width} {height}">
     <title>{title}</title>
     {style}<rect class="page" width="{width}" height="{height}"/>
     <g transform="translate({margin} {margin})">
-    {elements}</g>
-    </svg>
 
     """
 
-  file.xml()
+  var file = opening.xml()
+  for shape in figure.shapes { file.add(element(shape).xml()) }
+  file + "</g>\n</svg>\n"
 }
 
 fn element(shape: Shape) -> Html {

@@ -1,0 +1,50 @@
+#!/usr/bin/env python3
+# Runs large clusters of awkward shapes through the built program, $PROGRAM, as text and as SVG.
+import os
+import subprocess
+import xml.parsers.expat
+
+N = 50_000
+BLOCKS = " ".join(f"b{i}" for i in range(N))
+
+
+def links(count):
+    return "".join(f"group g{i}: b{i} b{i + 1}\n" for i in range(count))
+
+
+def check(shape, groups, outcome, totals, repairs):
+    with open("in", "w") as file:
+        file.write(f"rack A: {BLOCKS}\nrack S: s\nfailed: A\n{groups}")
+
+    def run(*options):
+        command = [os.environ["PROGRAM"], "in", *options]
+        return subprocess.run(command, stdout=subprocess.PIPE, check=True, timeout=120).stdout
+
+    text, svg = run("--text"), run()
+    xml.parsers.expat.ParserCreate().Parse(svg, True)
+    for sentence in (outcome, totals):
+        assert sentence.encode() in text and sentence.encode() in svg, (shape, sentence)
+    assert text.count(b", by group ") == svg.count(b"<circle") == repairs, shape
+
+
+check(
+    "one wide wave",
+    "".join(f"group g{i}: b{i} s\n" for i in range(N)),
+    "50,000 rebuilt in 1 wave, 0 stuck",
+    "1 block fetched, 1 across racks",
+    N,
+)
+check(
+    "one long chain, all of it in one more group",
+    f"group first: s b0\n{links(N - 1)}group all: {BLOCKS}\n",
+    "50,000 rebuilt in 50,000 waves, 0 stuck",
+    "50,000 blocks fetched, 1 across racks",
+    N,
+)
+check(
+    "one long knot",
+    links(N - 1),
+    "0 rebuilt in 0 waves, 50,000 stuck",
+    "0 blocks fetched, 0 across racks",
+    0,
+)
