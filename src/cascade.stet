@@ -1,4 +1,6 @@
 // Decides which missing blocks are rebuilt, in which wave, and from which group.
+part rules, proofs/cascade
+
 import ./cluster { BlockId, Cluster, GroupId }
 
 // Waves count from 1. A block is `stuck` until a wave rebuilds it.
@@ -15,6 +17,13 @@ fn Fate.is_readable_in(self, wave: Int) -> Bool {
 
 // Returns the fate of each block.
 pub fn fates_of(cluster: Cluster) -> List<Fate> {
+  claim only_failed_racks_are_missing(cluster, result)
+  claim repairs_use_best_groups(cluster, result)
+  claim stuck_blocks_hold_each_other(cluster, result)
+  claim every wave: Int {
+    if wave >= 1 { misses_no_repair(cluster, result, wave) }
+  }
+
   groups_of = cluster.groups_by_block()
   var fates: List<Fate> = cluster.blocks.map(block => {
     if cluster.racks[block.rack].has_failed { :stuck } else { :survived }
@@ -22,22 +31,68 @@ pub fn fates_of(cluster: Cluster) -> List<Fate> {
 
   // A group can only become usable when one of its members is rebuilt, so after the first wave
   // there's no need to look at the others.
-  var changed = Set.of(List.filled_by(cluster.groups.size, id => GroupId(id)))
+  var changed = Set<GroupId>()
+  for group in 0..cluster.groups.size { changed.add(group) }
+
   var fetched = Set<BlockId>(), wave = 1
   while not changed.is_empty() {
-    offers = offers_in(wave, cluster, fates, changed)
-    changed = Set()
-    for block in offers.keys().sorted() {
-      group = cheapest(offers[block], block, cluster, fetched)
-      fates[block] = :rebuilt(wave, group)
-      fetched.extend(cluster.groups[group].members.filter(member => member != block))
-      changed.extend(groups_of[block])
-    }
+    invariant is_ready_for(wave, cluster, fates, changed)
 
+    spec before = fates
+    rebuilt = run_wave(wave, cluster, changed, edit fates, edit fetched)
+    next = groups_holding(rebuilt, groups_of)
+    proof wave_keeps_the_rules(wave, cluster, before, changed, fates, next)
+    changed = next
     wave += 1
   }
 
+  proof later_waves_are_empty(wave, cluster, fates, changed)
   fates
+}
+
+// Makes every repair that these groups allow, and returns the blocks that it rebuilt.
+fn run_wave(
+  wave: Int,
+  cluster: Cluster,
+  groups: Set<GroupId>,
+  edit fates: List<Fate>,
+  edit fetched: Set<BlockId>,
+) -> List<BlockId> {
+  proved require fates.size == cluster.blocks.size
+  proved require has_every_usable_group(groups, cluster, fates, wave)
+  claim is_next_wave(wave, cluster, old fates, fates)
+  claim every block in 0..fates.size { fates[block] == (old fates)[block] or result.has(block) }
+
+  offers = offers_in(wave, cluster, fates, groups)
+  blocks = offers.keys().sorted()
+  for at, block in blocks {
+    invariant fates.size == (old fates).size
+    invariant every other in 0..fates.size {
+      if blocks[..at].has(other) {
+        is_best_repair(fates[other], other, cluster, old fates, wave)
+      } else {
+        fates[other] == (old fates)[other]
+      }
+    }
+
+    group = cheapest(offers[block], block, cluster, fetched)
+    prove offers.has(block)
+    prove is_best_group(group, block, cluster, old fates, wave)
+    fates[block] = :rebuilt(wave, group)
+    fetched.extend(cluster.groups[group].members.filter(member => member != block))
+  }
+
+  blocks
+}
+
+fn groups_holding(blocks: [BlockId], groups_of: [List<GroupId>]) -> Set<GroupId> {
+  claim every block in blocks {
+    block < groups_of.size and every group in groups_of[block] { result.has(group) }
+  }
+
+  var groups = Set<GroupId>()
+  for block in blocks { groups.extend(groups_of[block]) }
+  groups
 }
 
 // Returns the blocks that these groups can rebuild in this wave, each with the groups that can.
@@ -47,6 +102,19 @@ fn offers_in(
   fates: [Fate],
   groups: Set<GroupId>,
 ) -> Map<BlockId, List<GroupId>> {
+  proved require fates.size == cluster.blocks.size
+  claim every block, offered in result {
+    every group in offered { can_rebuild(group, block, cluster, fates, wave) }
+  }
+
+  claim every group in groups {
+    every block in 0..fates.size {
+      if can_rebuild(group, block, cluster, fates, wave) {
+        result.has(block) and result[block].has(group)
+      }
+    }
+  }
+
   var offers = Map<BlockId, List<GroupId>>()
   for group in groups {
     if only_missing(cluster.groups[group].members, fates, wave) is some(block) {
@@ -59,10 +127,15 @@ fn offers_in(
 
 // Returns none unless exactly one of the members is missing when the wave begins.
 fn only_missing(members: [BlockId], fates: [Fate], wave: Int) -> BlockId? {
+  claim if result is some(block) { is_only_missing(block, members, fates, wave) }
+  claim every block in members {
+    if is_only_missing(block, members, fates, wave) { result == block }
+  }
+
   var missing: BlockId? = none
   for member in members {
     if fates[member].is_readable_in(wave) { continue }
-    if missing is not none { return none }
+    if missing is some(other) and other != member { return none }
     missing = member
   }
 
@@ -72,6 +145,11 @@ fn only_missing(members: [BlockId], fates: [Fate], wave: Int) -> BlockId? {
 // Chooses the group with the fewest reads from other racks. A tie goes to the one with the fewest
 // blocks that no repair has fetched yet, and then to the first in the input.
 fn cheapest(groups: [GroupId], block: BlockId, cluster: Cluster, fetched: Set<BlockId>) -> GroupId {
+  claim groups.has(result)
+  claim every group in groups {
+    reads_from_other_racks(result, block, cluster) <= reads_from_other_racks(group, block, cluster)
+  }
+
   best = groups.min_by(group => {
     members = cluster.groups[group].members
     cross_rack_reads = members.count(member => cluster.is_cross_rack(member, block))

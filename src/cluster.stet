@@ -25,6 +25,11 @@ pub fn Cluster.is_cross_rack(self, source: BlockId, target: BlockId) -> Bool {
 
 // Returns the groups that each block belongs to.
 pub fn Cluster.groups_by_block(self) -> List<List<GroupId>> {
+  claim result.size == @blocks.size
+  claim every id, group in @groups {
+    every member in group.members { result[member].has(id) }
+  }
+
   var groups_of = List.filled(@blocks.size, List<GroupId>())
   for id, group in @groups {
     for member in group.members { groups_of[member].push(id) }

@@ -65,11 +65,49 @@ fn mark_repeats(edit waves: [Wave]) {
   }
 }
 
+// Whether `source` is read to rebuild `target`.
+spec fn feeds(source: BlockId, target: Int, cluster: Cluster, fates: [Fate]) -> Bool {
+  source != target
+    and fates.get(target) is some(:rebuilt(_, id))
+    and cluster.groups.get(id) is some(group)
+    and group.members.has(source)
+}
+
+spec fn feeds_across_racks(source: BlockId, target: Int, cluster: Cluster, fates: [Fate]) -> Bool {
+  feeds(source, target, cluster, fates)
+    and cluster.blocks.get(source) is some(from)
+    and cluster.blocks.get(target) is some(to)
+    and from.rack != to.rack
+}
+
 fn fetched_by(cluster: Cluster, fates: [Fate]) -> Fetched {
+  claim every source: BlockId {
+    result.blocks.has(source)
+      == any target in 0..fates.size { feeds(source, target, cluster, fates) }
+  }
+
+  claim every source: BlockId {
+    result.across_racks.has(source)
+      == any target in 0..fates.size { feeds_across_racks(source, target, cluster, fates) }
+  }
+
   var fetched = Fetched {}
   for block, fate in fates {
+    invariant every source: BlockId {
+      fetched.across_racks.has(source)
+        == any target in 0..block { feeds_across_racks(source, target, cluster, fates) }
+    }
+
     :rebuilt(_, group) = fate else continue
-    for source in cluster.groups[group].members {
+    spec before = fetched.across_racks
+    members = cluster.groups[group].members
+    for at, source in members {
+      invariant every other: BlockId {
+        fetched.across_racks.has(other)
+          == (before.has(other)
+            or (members[..at].has(other) and feeds_across_racks(other, block, cluster, fates)))
+      }
+
       if source != block { fetched.blocks.add(source) }
       if cluster.is_cross_rack(source, block) { fetched.across_racks.add(source) }
     }

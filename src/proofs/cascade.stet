@@ -1,0 +1,120 @@
+// Why the waves keep the rules.
+part of cascade
+
+spec fn has_every_usable_group(
+  groups: Set<GroupId>,
+  cluster: Cluster,
+  fates: [Fate],
+  wave: Int,
+) -> Bool {
+  every group in 0..cluster.groups.size {
+    every block in 0..fates.size {
+      if can_rebuild(group, block, cluster, fates, wave) { groups.has(group) }
+    }
+  }
+}
+
+spec fn ends_before(wave: Int, fates: [Fate]) -> Bool {
+  every fate in fates {
+    if fate is :rebuilt(own_wave, _) { own_wave < wave }
+  }
+}
+
+// What holds as each wave begins.
+spec fn is_ready_for(wave: Int, cluster: Cluster, fates: [Fate], changed: Set<GroupId>) -> Bool {
+  wave >= 1
+    and ends_before(wave, fates)
+    and only_failed_racks_are_missing(cluster, fates)
+    and repairs_use_best_groups(cluster, fates)
+    and has_every_usable_group(changed, cluster, fates, wave)
+    and every earlier in 1..wave { misses_no_repair(cluster, fates, earlier) }
+}
+
+spec fn is_best_repair(fate: Fate, block: Int, cluster: Cluster, fates: [Fate], wave: Int) -> Bool {
+  fate is :rebuilt(own_wave, group)
+    and own_wave == wave
+    and is_best_group(group, block, cluster, fates, wave)
+}
+
+// `after` is `before` with every repair that the wave allows, and with nothing else changed.
+spec fn is_next_wave(wave: Int, cluster: Cluster, before: [Fate], after: [Fate]) -> Bool {
+  after.size == before.size and every block in 0..after.size {
+    is_best_repair(after[block], block, cluster, before, wave)
+      or (after[block] == before[block] and every group in 0..cluster.groups.size {
+        not can_rebuild(group, block, cluster, before, wave)
+      })
+  }
+}
+
+// Which groups are usable depends only on which blocks are missing.
+proof fn same_missing_same_groups(
+  cluster: Cluster,
+  a: [Fate],
+  wave_a: Int,
+  b: [Fate],
+  wave_b: Int,
+) {
+  require every block: Int { is_missing(block, a, wave_a) == is_missing(block, b, wave_b) }
+  claim every group: Int {
+    every block: Int {
+      can_rebuild(group, block, cluster, a, wave_a) == can_rebuild(group, block, cluster, b, wave_b)
+    }
+  }
+}
+
+proof fn wave_keeps_the_rules(
+  wave: Int,
+  cluster: Cluster,
+  before: [Fate],
+  changed: Set<GroupId>,
+  after: [Fate],
+  next: Set<GroupId>,
+) {
+  require is_ready_for(wave, cluster, before, changed), is_next_wave(wave, cluster, before, after)
+  require every id, group in cluster.groups {
+    every member in group.members { after[member] == before[member] or next.has(id) }
+  }
+
+  claim is_ready_for(wave + 1, cluster, after, next)
+
+  prove every earlier in 1..=wave {
+    every group: Int {
+      every block: Int {
+        can_rebuild(group, block, cluster, before, earlier)
+          == can_rebuild(group, block, cluster, after, earlier)
+      }
+    }
+  } by {
+    same_missing_same_groups(cluster, before, earlier, after, earlier)
+  }
+}
+
+proof fn later_waves_are_empty(wave: Int, cluster: Cluster, fates: [Fate], changed: Set<GroupId>) {
+  require is_ready_for(wave, cluster, fates, changed), changed.is_empty()
+  claim stuck_blocks_hold_each_other(cluster, fates)
+  claim every later: Int {
+    if later >= wave { misses_no_repair(cluster, fates, later) }
+  }
+
+  prove every later: Int {
+    if later >= wave { misses_no_repair(cluster, fates, later) }
+  } by {
+    if later >= wave { same_missing_same_groups(cluster, fates, wave, fates, later) }
+  }
+}
+
+proof fn first_steps_avoid_stuck_blocks(
+  cluster: Cluster,
+  fates: [Fate],
+  order: [BlockId],
+  count: Int,
+) {
+  require only_failed_racks_are_missing(cluster, fates),
+    stuck_blocks_hold_each_other(cluster, fates)
+  require is_workable_order(order, cluster), 0 <= count <= order.size
+  claim every step in 0..count { fates.get(order[step]) is not some(:stuck) }
+
+  if count > 0 {
+    first_steps_avoid_stuck_blocks(cluster, fates, order, count - 1)
+  }
+}

@@ -1,0 +1,97 @@
+// The spec's rules for repair, as the terms of the cascade's claims. They share no code with it.
+part of cascade
+
+// Whether the block is missing as the wave begins.
+spec fn is_missing(block: Int, fates: [Fate], wave: Int) -> Bool {
+  fate = fates.get(block) else return true
+  fate is :stuck or (fate is :rebuilt(own_wave, _) and own_wave >= wave)
+}
+
+spec fn is_only_missing(block: Int, members: [BlockId], fates: [Fate], wave: Int) -> Bool {
+  (any member in members { member == block })
+    and is_missing(block, fates, wave)
+    and every member in members { member == block or not is_missing(member, fates, wave) }
+}
+
+// A repair uses a group only when exactly one member is still missing.
+spec fn can_rebuild(group: Int, block: Int, cluster: Cluster, fates: [Fate], wave: Int) -> Bool {
+  0 <= group < cluster.groups.size
+    and is_only_missing(block, cluster.groups[group].members, fates, wave)
+}
+
+spec fn reads_from_other_racks(group: Int, block: Int, cluster: Cluster) -> Int {
+  if not (0 <= group < cluster.groups.size and 0 <= block < cluster.blocks.size) { return 0 }
+  home = cluster.blocks[block].rack
+  cluster.groups[group].members.count(member => {
+    cluster.blocks.get(member) is some(source) and source.rack != home
+  })
+}
+
+// The group can rebuild the block, and no other that can needs fewer reads from other racks.
+spec fn is_best_group(group: Int, block: Int, cluster: Cluster, fates: [Fate], wave: Int) -> Bool {
+  can_rebuild(group, block, cluster, fates, wave) and every other in 0..cluster.groups.size {
+    if can_rebuild(other, block, cluster, fates, wave) {
+      reads_from_other_racks(group, block, cluster) <= reads_from_other_racks(other, block, cluster)
+    }
+  }
+}
+
+spec fn only_failed_racks_are_missing(cluster: Cluster, fates: [Fate]) -> Bool {
+  fates.size == cluster.blocks.size and every id, block in cluster.blocks {
+    (fates[id] is not :survived) == cluster.racks[block.rack].has_failed
+  }
+}
+
+spec fn repairs_use_best_groups(cluster: Cluster, fates: [Fate]) -> Bool {
+  every block, fate in fates {
+    if fate is :rebuilt(wave, group) {
+      wave >= 1 and is_best_group(group, block, cluster, fates, wave)
+    }
+  }
+}
+
+// Each block that some group can rebuild in this wave is rebuilt in it.
+spec fn misses_no_repair(cluster: Cluster, fates: [Fate], wave: Int) -> Bool {
+  every group in 0..cluster.groups.size {
+    every block, fate in fates {
+      if can_rebuild(group, block, cluster, fates, wave) {
+        fate is :rebuilt(own_wave, _) and own_wave == wave
+      }
+    }
+  }
+}
+
+// Every group of a stuck block has another member that is stuck.
+spec fn stuck_blocks_hold_each_other(cluster: Cluster, fates: [Fate]) -> Bool {
+  every group in cluster.groups {
+    every block in group.members {
+      if fates.get(block) is some(:stuck) {
+        any other in group.members { other != block and fates.get(other) is some(:stuck) }
+      }
+    }
+  }
+}
+
+// Someone could rebuild these blocks by hand, one at a time and in this order, each from a group
+// whose other members survived or came earlier.
+spec fn is_workable_order(order: [BlockId], cluster: Cluster) -> Bool {
+  every step, block in order {
+    any group in cluster.groups {
+      group.members.has(block) and every member in group.members {
+        member == block
+          or not cluster.racks[cluster.blocks[member].rack].has_failed
+          or order[..step].has(member)
+      }
+    }
+  }
+}
+
+// The harm to rule out is giving up on a block that a cleverer order would have reached.
+pub proof fn no_order_frees_a_stuck_block(cluster: Cluster, order: [BlockId]) {
+  require is_workable_order(order, cluster)
+  claim every block in order { fates_of(cluster).get(block) is not some(:stuck) }
+
+  if fates_of(cluster) returns fates {
+    first_steps_avoid_stuck_blocks(cluster, fates, order, order.size)
+  }
+}
