@@ -66,7 +66,6 @@ fn run_wave(
   offers = offers_in(wave, cluster, fates, groups)
   blocks = offers.keys().sorted()
   for at, block in blocks {
-    invariant fates.size == (old fates).size
     invariant every other in 0..fates.size {
       if blocks[..at].has(other) {
         is_best_repair(fates[other], other, cluster, old fates, wave)

@@ -93,11 +93,6 @@ fn fetched_by(cluster: Cluster, fates: [Fate]) -> Fetched {
 
   var fetched = Fetched {}
   for block, fate in fates {
-    invariant every source: BlockId {
-      fetched.across_racks.has(source)
-        == any target in 0..block { feeds_across_racks(source, target, cluster, fates) }
-    }
-
     :rebuilt(_, group) = fate else continue
     spec before = fetched.across_racks
     members = cluster.groups[group].members

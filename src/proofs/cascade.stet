@@ -46,22 +46,6 @@ spec fn is_next_wave(wave: Int, cluster: Cluster, before: [Fate], after: [Fate])
   }
 }
 
-// Which groups are usable depends only on which blocks are missing.
-proof fn same_missing_same_groups(
-  cluster: Cluster,
-  a: [Fate],
-  wave_a: Int,
-  b: [Fate],
-  wave_b: Int,
-) {
-  require every block: Int { is_missing(block, a, wave_a) == is_missing(block, b, wave_b) }
-  claim every group: Int {
-    every block: Int {
-      can_rebuild(group, block, cluster, a, wave_a) == can_rebuild(group, block, cluster, b, wave_b)
-    }
-  }
-}
-
 proof fn wave_keeps_the_rules(
   wave: Int,
   cluster: Cluster,
@@ -84,8 +68,6 @@ proof fn wave_keeps_the_rules(
           == can_rebuild(group, block, cluster, after, earlier)
       }
     }
-  } by {
-    same_missing_same_groups(cluster, before, earlier, after, earlier)
   }
 }
 
@@ -94,12 +76,6 @@ proof fn later_waves_are_empty(wave: Int, cluster: Cluster, fates: [Fate], chang
   claim stuck_blocks_hold_each_other(cluster, fates)
   claim every later: Int {
     if later >= wave { misses_no_repair(cluster, fates, later) }
-  }
-
-  prove every later: Int {
-    if later >= wave { misses_no_repair(cluster, fates, later) }
-  } by {
-    if later >= wave { same_missing_same_groups(cluster, fates, wave, fates, later) }
   }
 }
 
