@@ -76,7 +76,11 @@ fn parse_line(line: [u8], line_number: Int) -> Statement? {
     else => fail Problem.bad_line
   }
 
-  Statement { line_number, subject, names: names_in(tail) }
+  // Otherwise `rack hall:7: a` would quietly put the blocks `7:` and `a` in a rack called `hall`.
+  names = names_in(tail)
+  if names.any(name => name.ends_with(":")) { fail Problem.bad_line }
+
+  Statement { line_number, subject, names }
 }
 
 // A # inside a word, as in disk#3, is part of the name.

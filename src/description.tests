@@ -51,7 +51,15 @@ test "each mistake is reported with its line" {
 }
 
 test "a line of any other shape is refused" {
-  line = each("rack C c1", "rack: c1", "rack C D: c1", "failed A:", "shelf C: c1", ":")
+  line = each(
+    "rack C c1",
+    "rack: c1",
+    "rack C D: c1",
+    "failed A:",
+    "shelf C: c1",
+    ":",
+    "rack hall:7: c1",
+  )
   expect complaint_about(line).starts_with("expected `rack NAME: BLOCKS`")
 }
 
