@@ -21,3 +21,21 @@
 6. The picture shows every repair beside the blocks that it reads, and every stuck block with the
    groups that bind it. Nothing in it is hidden behind something else.
 7. Blocks that are left over are called stuck under this method, and never lost.
+
+## Other rules that a user would notice
+- Between groups with equally few cross-rack reads, the one with the fewest blocks not yet fetched
+  wins, and then the first in the input. A wave's repairs choose in the order of their blocks in the
+  input. That order, and not the cards' places, also decides which read of a block is the new fetch.
+- A rebuilt block that a later repair reads counts as fetched, as a survivor does.
+- A block that is fetched into several racks still counts once in the cross-rack total. The number
+  on a card is that repair's own, so the cards can add up to more than the total.
+- A knot is all the stuck blocks that are joined by shared groups. A missing block that is in no
+  group is stuck too, and is listed apart from the knots.
+- Names are case-sensitive, and are separated by spaces, tabs or commas. A `#` begins a comment only
+  at the start of a word. Only a block's name may have a colon, and not at its end.
+- These are refused: a block that is placed twice, a member that is in no rack or is listed twice, a
+  group with fewer than two members, two groups with one name, a failed rack that doesn't exist, and
+  a name with a character that can't be printed.
+- An input with no failed rack, or with nothing in it, isn't a mistake. The plan says that no rack
+  has failed.
+- `--out` replaces its file all at once, and refuses to name the same file as FILE.

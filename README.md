@@ -1,4 +1,55 @@
 # Storage Repair Cascade
 
-Draws data blocks and their parity groups in the order a failure can be repaired, and isolates the
-knots where simple repair gets stuck.
+Give it your racks, your parity groups and the racks that failed. It finds the waves in which the
+missing blocks can be rebuilt, preferring groups with few reads from other racks, and draws them as
+SVG. Blocks that are left over are drawn apart, as knots, with the groups that bind them.
+
+![Three waves of repairs and one knot](examples/two-racks.svg)
+
+## Running it
+Build it with `stet release -o out/repair-cascade`, and then:
+
+    out/repair-cascade examples/two-racks.txt -o plan.svg     # save the picture, or print it without -o
+    out/repair-cascade examples/two-racks.txt --text          # the same plan as text
+    out/repair-cascade examples/two-racks.txt --failed A,C    # try other failures in place of the file's
+
+The input is a file, or `-` for standard input, with these lines in any order:
+
+    rack A: a1 a2      # the blocks in a rack, on as many lines as you like
+    rack B: b1
+    group g: a1 b1     # any one member can be rebuilt from all the others
+    group h: a1 a2
+    failed: A
+
+It exits with 0 if it made a plan, even one with stuck blocks, with 1 for a mistake in the input,
+with 2 for a wrong option or a file that can't be read, and with 3 if the output can't be written.
+
+## Reading the picture
+- **Waves** run from left to right. Each card is one repair: its group, the blocks that it reads,
+  and the block that it rebuilds. An orange wire is a read from another rack, and a dotted one is
+  of a block that another repair has fetched.
+- **Green wires** between cards lead to the repairs that had to wait for that block. A block from
+  an older wave has no such wire, but its badge says which wave rebuilt it.
+- **Knots** join each stuck block to its groups. They're stuck under this method only. Solving
+  several groups together, or another copy, may still recover them.
+
+A block is rebuilt in its own rack, so a read from any other rack is a cross-rack read. NOTES.md
+has this and the other choices that the spec left open.
+
+## What's proved, and what's tested
+These are proved of every cluster for which the planner returns (src/rules.stet, src/plan.stet):
+- Exactly the blocks of the failed racks are missing, and each is either rebuilt once or stuck.
+- A block is rebuilt from a group only if it's that group's one missing member as its wave begins.
+- No block misses a wave in which some group could rebuild it, and no other order of repairs from
+  one group at a time could reach a block that is called stuck.
+- No group that could rebuild a block in its wave has fewer cross-rack reads than the one chosen.
+- The two read totals count exactly the blocks that some repair reads, and those that some repair
+  in another rack reads, each of them once.
+
+The rest is only tested: reading the input and the options, breaking ties, listing each wave's
+repairs and reads, separating the knots, and all of the text and the picture. So is the planner's
+finishing without a crash. The tests compare it with a slow model, follow its plans on real block
+contents, check that nothing in the picture is hidden or miswired, and run 50,000 blocks.
+
+There is no limit on size. A million blocks took about 5 s and 0.7 GB of memory as text, and 13 s and
+3 GB as SVG, but the picture is only comfortable to read up to some hundreds of missing blocks.

@@ -64,3 +64,13 @@ test "--out may not name FILE, and a run that fails saves nothing" with scenario
     expect read_file("in") == mirror
   })
 }
+
+const example: [u8] = embed "../examples/two-racks.txt"
+const example_picture: [u8] = embed "../examples/two-racks.svg"
+
+// After a change to the drawing, save the example's picture again, and look at it.
+test "the picture in README.md is the one that its example makes" with scenarios {
+  with_tool(() => {
+    expect run_command("-", input: example.utf8_lossy()).stdout.bytes == example_picture
+  })
+}
