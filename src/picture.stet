@@ -16,7 +16,7 @@ const panel_padding = 12
 
 pub fn svg_of(plan: Plan) -> Text { svg.document(page_of(plan), title) }
 
-fn page_of(plan: Plan) -> Figure {
+pub fn page_of(plan: Plan) -> Figure {
   var page = header(plan)
   page.place_below(legend(), 16)
   if not plan.waves.is_empty() { page.place_below(wave_view.draw(plan), section_gap) }
