@@ -26,3 +26,23 @@ pub fn random_cluster(seed: u64) -> Cluster {
 
   Cluster { racks, blocks, groups }
 }
+
+// The edges of what the output has to show, which a random cluster may miss.
+const edge_cases = [
+  "",
+  "rack A:; failed: A",
+  "rack A: a b; group g: a b",                               // Nothing has failed.
+  "rack S: s; rack A: a; failed: A",                         // One block is stuck.
+  "rack S: s; rack A: a; failed: A; group g: a s",           // One block is rebuilt.
+  "rack S: s; rack A: a b; failed: A; group g: a s",         // There is one of each.
+  "rack A: a; rack B: b; failed: A B; group g: a b",         // Nothing has survived.
+  "rack A: a b c d; failed: A; group g: a b; group h: d c",  // There are two knots.
+  "rack A: a b c; rack S: s; failed: A; group f: a s; group g: a b; group h: a b c",
+]
+
+// Runs the rest of the test on each edge case, and on this many random clusters.
+pub fn each_cluster(random_count: Int) -> Cluster {
+  index = each(0..edge_cases.size + random_count)
+  if index < edge_cases.size { return cluster_of(edge_cases[index]) }
+  random_cluster(u64(index - edge_cases.size))
+}

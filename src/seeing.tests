@@ -24,18 +24,59 @@ pub fn names_in(figure: Figure, area: Rect) -> List<Text> {
   })
 }
 
+// Returns the labels in the area, from the top down and then from left to right.
+pub fn words_in(figure: Figure, area: Rect) -> Text {
+  labels = figure.shapes.filter_map(shape => {
+    if shape is :label(rect, _, text) and holds(area, rect) {
+      (rect.y + rect.height / 2, rect.x, copy text)
+    } else {
+      none
+    }
+  })
+
+  labels.sorted().map(label => label.2).join(" | ")
+}
+
+// Returns the labels of a panel or a band that are above all of the boxes in it.
+pub fn heading_of(figure: Figure, area: Rect) -> Text {
+  inside = boxes(figure, Skin.all).filter(other => other != area and holds(area, other))
+  bottom = inside.map(other => other.y).min() else (area.y + area.height)
+  words_in(figure, Rect { ..area, height: bottom - area.y })
+}
+
 pub fn wires(figure: Figure, strokes: [Stroke]) -> List<(Point, Point)> {
   figure.shapes.filter_map(shape => {
     if shape is :wire(start, end, stroke) and strokes.has(stroke) { (start, end) } else { none }
   })
 }
 
-fn chips(figure: Figure) -> List<Rect> { boxes(figure, [:survivor, :rebuilt, :stuck, :group]) }
+const chip_skins: List<Skin> = [:survivor, :unread, :rebuilt, :stuck, :group]
+
+fn chips(figure: Figure) -> List<Rect> { boxes(figure, chip_skins) }
+
+pub fn touches(area: Rect, point: Point) -> Bool {
+  holds(area, Rect { x: point.x, y: point.y, width: 0, height: 0 })
+}
+
+// Describes the chips that pass the test by their color and words, as in "rebuilt: 2 | a | A".
+pub fn chips_where(figure: Figure, is_wanted: fn(Rect) -> Bool) -> List<Text> {
+  var found = List<Text>()
+  for shape in figure.shapes {
+    if shape is :box(area, skin) and chip_skins.has(skin) and is_wanted(area) {
+      found.push("{skin}: {words_in(figure, area)}")
+    }
+  }
+
+  found
+}
+
+pub fn chip_at(figure: Figure, point: Point) -> Text {
+  chips_where(figure, area => touches(area, point)).join(" and ")
+}
 
 // Returns the name of the chip that touches this point.
 pub fn name_at(figure: Figure, point: Point) -> Text {
-  spot = Rect { x: point.x, y: point.y, width: 0, height: 0 }
-  touching = chips(figure).filter(area => holds(area, spot))
+  touching = chips(figure).filter(area => touches(area, point))
   touching.flat_map(area => names_in(figure, area)).join(" and ")
 }
 

@@ -1,0 +1,53 @@
+import ./expected { Expected, Step }
+import ./picture
+import ./samples { each_cluster }
+import ./seeing { boxes, chip_at, chips_where, heading_of, holds, touches, wires }
+
+// Describes a card by its heading, and by what each wire joins to its parity sign.
+fn seen_card(page: Figure, area: Rect) -> Text {
+  signs = page.shapes.filter_map(shape => {
+    if shape is :parity_sign(sign) and holds(area, sign) { sign } else { none }
+  })
+
+  var lines = List<Text>()
+  for stroke in Stroke.all {
+    for (start, end) in wires(page, [stroke]) {
+      if touches(signs[0], end) { lines.push("reads {chip_at(page, start)}, by {stroke}") }
+      if touches(signs[0], start) { lines.push("makes {chip_at(page, end)}, by {stroke}") }
+    }
+  }
+
+  expect signs.size == 1 and chips_where(page, other => holds(area, other)).size == lines.size
+  "{heading_of(page, area)}\n{lines.sorted().join("\n")}"
+}
+
+fn expected_card(truth: Expected, step: Step) -> Text {
+  var lines: List<Text> = ["makes {truth.chip(step.block)}, by rebuilds"]
+  for source in step.sources {
+    route = if truth.is_far(step, source) { "cross_rack" } else { "same_rack" }
+    again = if truth.is_new_fetch(step, source) { "" } else { "_again" }
+    lines.push("reads {truth.chip(source)}, by {route}{again}")
+  }
+
+  cost = step.sources.count(source => truth.is_far(step, source))
+  "{truth.cluster.groups[step.group].name} | {cost} cross-rack\n{lines.sorted().join("\n")}"
+}
+
+test "each wave on the page has its totals and its cards, with every word and wire right" {
+  cluster = each_cluster(200)
+  truth = Expected(cluster)
+  page = picture.page_of(Plan(cluster))
+  bands = boxes(page, [:band]).sorted_by(band => band.x)
+  expect bands.size == truth.wave_count()
+  expect page.shapes.count(shape => shape is :parity_sign(_)) == truth.steps.size
+
+  for index, band in bands {
+    wave = index + 1
+    expect heading_of(page, band) == "Wave {wave} | {truth.wave_totals(wave)}"
+
+    cards = boxes(page, [:panel]).filter(area => holds(band, area))
+    steps = truth.steps.filter(step => step.wave == wave)
+    expect cards.map(area => seen_card(page, area)).sorted()
+      == steps.map(step => expected_card(truth, step)).sorted()
+  }
+}
