@@ -54,3 +54,73 @@ pub fn Expected.short_chip(self, block: BlockId) -> Text {
 pub fn Expected.chip(self, block: BlockId) -> Text {
   "{@short_chip(block)} | {@cluster.racks[@cluster.blocks[block].rack].name}"
 }
+
+// The three sentences at the top of the text and of the picture.
+pub fn Expected.summary(self) -> List<Text> {
+  failed = @cluster.racks.filter(rack => rack.has_failed).map(rack => rack.name)
+  failure = if failed.is_empty() {
+    "No rack has failed"
+  } else {
+    "Failed: rack{if failed.size > 1 { "s" } else { "" }} {failed.join(", ")}"
+  }
+
+  missing = @cluster.blocks.count(block => @cluster.racks[block.rack].has_failed)
+  outcome = "{counted(missing, "block", "blocks")} missing: "
+    + "{@steps.size} rebuilt in {counted(@wave_count(), "wave", "waves")}, "
+    + "{missing - @steps.size} stuck under this method"
+
+  fetched = Set.of(@steps.flat_map(step => step.sources))
+  far = Set.of(@steps.flat_map(step => step.sources.filter(source => @is_far(step, source))))
+  totals = "{counted(fetched.size, "block", "blocks")} fetched, {far.size} across racks"
+  [failure, outcome, "{totals} (each block counts once)"]
+}
+
+pub const stuck_preface: List<Text> = [
+  "Stuck under this method",
+  "No group here has exactly one member missing, so repair from one group at a time stops.",
+  "Solving several groups together, or another copy, may still recover these blocks.",
+]
+
+pub fn Expected.blocks_where(self, is_wanted: fn(BlockId) -> Bool) -> List<BlockId> {
+  List.filled_by(@fates.size, id => BlockId(id)).filter(block => is_wanted(block))
+}
+
+pub fn Expected.stuck_in(self, group: GroupId) -> List<BlockId> {
+  @cluster.groups[group].members.filter(member => @fates[member] == :stuck)
+}
+
+pub fn Expected.groups_of(self, blocks: [BlockId]) -> List<GroupId> {
+  ids = List.filled_by(@cluster.groups.size, id => GroupId(id))
+  ids.filter(id => @cluster.groups[id].members.any(member => blocks.has(member)))
+}
+
+pub fn Expected.ungrouped(self) -> List<BlockId> {
+  @blocks_where(block => @fates[block] == :stuck and @groups_of([block]).is_empty())
+}
+
+// Returns the blocks of each knot, which it grows from its first block until no group adds more.
+pub fn Expected.knots(self) -> List<List<BlockId>> {
+  var knots = List<List<BlockId>>()
+  for first in @blocks_where(block => @fates[block] == :stuck) {
+    if knots.any(knot => knot.has(first)) or @groups_of([first]).is_empty() { continue }
+
+    var knot: List<BlockId> = [first]
+    loop {
+      joined = @groups_of(knot).flat_map(group => @stuck_in(group))
+      if joined.all(block => knot.has(block)) { break }
+      knot = @blocks_where(block => joined.has(block))
+    }
+
+    knots.push(knot)
+  }
+
+  knots
+}
+
+pub fn Expected.knot_title(self, index: Int, knot: [BlockId]) -> Text {
+  "Knot {index + 1}: {knot.size} blocks bound by {counted(@groups_of(knot).size, "group", "groups")}"
+}
+
+pub fn Expected.shortfall(self, group: GroupId) -> Text {
+  "{@stuck_in(group).size} of {@cluster.groups[group].members.size} missing"
+}

@@ -1,6 +1,9 @@
-import ./figure { Skin }
-import ./samples { cluster_of, random_cluster }
-import ./seeing { boxes, expect_nothing_hidden, names_in }
+import ./expected { Expected, stuck_preface }
+import ./figure { Rect, Skin }
+import ./samples { cluster_of, each_cluster }
+import ./seeing {
+  boxes, chips_where, expect_nothing_hidden, heading_of, holds, names_in, wires, words_in,
+}
 
 test "the racks show each block by its fate" {
   plan = Plan(cluster_of("rack A: a b; rack S: s t; failed: A; group g: a s"))
@@ -17,8 +20,83 @@ test "the racks show each block by its fate" {
   expect boxes(figure, [skin]).flat_map(area => names_in(figure, area)).join(" ") == names
 }
 
+test "the page has a panel for each rack, which says if it failed and holds just its blocks" {
+  cluster = each_cluster(200)
+  truth = Expected(cluster)
+  page = page_of(Plan(cluster))
+  bands = boxes(page, [:band])
+  panels = boxes(page, [:panel, :failed_panel])
+    .filter(area => not bands.any(band => holds(band, area)))
+    .sorted_by(area => (area.y, area.x))
+
+  expect panels.size == cluster.racks.size
+  for id, rack in cluster.racks {
+    expect heading_of(page, panels[id])
+      == rack.name + if rack.has_failed { " (failed)" } else { "" }
+    expect boxes(page, [:failed_panel]).has(panels[id]) == rack.has_failed
+
+    blocks = truth.blocks_where(block => cluster.blocks[block].rack == id)
+    expect chips_where(page, area => holds(panels[id], area))
+      == blocks.map(block => truth.short_chip(block))
+  }
+}
+
+// Returns the labels that are in no box.
+fn loose_words(page: Figure) -> Text {
+  areas = boxes(page, Skin.all)
+  shapes = page.shapes.filter(shape => {
+    shape is :label(rect, _, _) and not areas.any(area => holds(area, rect))
+  })
+
+  words_in(Figure { shapes }, Rect { x: 0, y: 0, width: page.width, height: page.height })
+}
+
+const wire_meanings: List<Text> = [
+  "read from another rack",
+  "read within the rack",
+  "dotted: already fetched",
+  "unlocks a repair in the next wave",
+]
+
+test "the page gives the totals, and says what stuck means if any block is stuck" {
+  cluster = each_cluster(200)
+  truth = Expected(cluster)
+  var words = truth.summary() + wire_meanings
+  if truth.fates.has(:stuck) { words += stuck_preface }
+  if not cluster.racks.is_empty() { words.push("Racks") }
+
+  expect loose_words(page_of(Plan(cluster))) == "Storage repair cascade | {words.join(" | ")}"
+}
+
+test "a list of failed racks that takes several lines names them all" {
+  names = List.filled_by(60, id => "rack-{id}")
+  text = names.map(name => "rack {name}:; failed: {name}").join("; ")
+  page = page_of(Plan(cluster_of(text)))
+  expect loose_words(page)
+    .replace(" | ", " ")
+    .contains(" Failed: racks {names.join(", ")} 0 blocks")
+  expect page.width <= min_width
+  expect_nothing_hidden(page)
+}
+
+test "the legend puts each meaning beside its color or its wire" {
+  figure = legend()
+  expect chips_where(figure, _ => true) == [
+    "survivor: survivor | its rack",
+    "rebuilt: 1 | rebuilt | in wave 1",
+    "stuck: stuck",
+    "unread: survivor | not read",
+  ]
+
+  for index, stroke in [Stroke.cross_rack, :same_rack, :cross_rack_again, :unlocks] {
+    (_, end) = wires(figure, [stroke])[0]
+    after = words_in(figure, Rect { x: end.x, y: end.y - 10, width: min_width, height: 20 })
+    expect after.starts_with(wire_meanings[index])
+  }
+}
+
 test "nothing on the page is hidden or cut off" {
-  expect_nothing_hidden(page_of(Plan(random_cluster(u64(each(0..200))))))
+  expect_nothing_hidden(page_of(Plan(each_cluster(200))))
 }
 
 test "long names, wide characters and empty clusters fit too" {
