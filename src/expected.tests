@@ -124,3 +124,41 @@ pub fn Expected.knot_title(self, index: Int, knot: [BlockId]) -> Text {
 pub fn Expected.shortfall(self, group: GroupId) -> Text {
   "{@stuck_in(group).size} of {@cluster.groups[group].members.size} missing"
 }
+
+fn Expected.names(self, blocks: [BlockId]) -> Text {
+  blocks.map(block => @cluster.blocks[block].name).join(" ")
+}
+
+fn Expected.place(self, id: BlockId) -> Text {
+  block = @cluster.blocks[id]
+  "  {block.name} in rack {@cluster.racks[block.rack].name}"
+}
+
+// All that `--text` prints.
+pub fn Expected.report(self) -> Text {
+  var lines = @summary()
+  for wave in 1..=@wave_count() {
+    lines.push("\nWave {wave}: {@wave_totals(wave)}")
+    for step in @steps.filter(step => step.wave == wave) {
+      lines.push("{@place(step.block)}, by group {@cluster.groups[step.group].name}")
+      far = step.sources.filter(source => @is_far(step, source))
+      near = step.sources.filter(source => not far.has(source))
+      if not far.is_empty() { lines.push("    from other racks: {@names(far)}") }
+      if not near.is_empty() { lines.push("    from the same rack: {@names(near)}") }
+    }
+  }
+
+  if @fates.has(:stuck) { lines.push("\n" + stuck_preface.join("\n  ")) }
+  for index, knot in @knots() {
+    lines.push("\n" + @knot_title(index, knot))
+    lines += knot.map(block => @place(block))
+    for group in @groups_of(knot) {
+      name = @cluster.groups[group].name
+      lines.push("  group {name} has {@shortfall(group)}: {@names(@stuck_in(group))}")
+    }
+  }
+
+  if not @ungrouped().is_empty() { lines.push("\nIn no parity group") }
+  lines += @ungrouped().map(block => @place(block))
+  lines.join("\n") + "\n"
+}

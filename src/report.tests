@@ -1,4 +1,5 @@
-import ./samples { cluster_of }
+import ./expected { Expected }
+import ./samples { cluster_of, each_cluster }
 
 test "lists each wave's repairs and what they read" {
   cluster = cluster_of("""
@@ -57,4 +58,9 @@ test "lists what is stuck, without calling it lost" {
       c in rack A
 
     """
+}
+
+test "every line agrees with the fates" {
+  cluster = each_cluster(300)
+  expect text_of(Plan(cluster)) == Expected(cluster).report()
 }
