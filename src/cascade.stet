@@ -17,6 +17,8 @@ fn Fate.is_readable_in(self, wave: Int) -> Bool {
 
 // Returns the fate of each block.
 pub fn fates_of(cluster: Cluster) -> List<Fate> {
+  claim terminates
+  claim never panics
   claim only_failed_racks_are_missing(cluster, result)
   claim repairs_use_best_groups(cluster, result)
   claim stuck_blocks_hold_each_other(cluster, result)
@@ -37,11 +39,15 @@ pub fn fates_of(cluster: Cluster) -> List<Fate> {
   var fetched = Set<BlockId>(), wave = 1
   while not changed.is_empty() {
     invariant is_ready_for(wave, cluster, fates, changed)
+    invariant every group in changed { group < cluster.groups.size }
+    invariant wave + waves_left(fates, changed) <= fates.size + 2
+    decreases waves_left(fates, changed)
 
     spec before = fates
     rebuilt = run_wave(wave, cluster, changed, edit fates, edit fetched)
     next = groups_holding(rebuilt, groups_of)
     proof wave_keeps_the_rules(wave, cluster, before, changed, fates, next)
+    proof wave_makes_progress(wave, cluster, before, fates, rebuilt)
     changed = next
     wave += 1
   }
@@ -60,8 +66,13 @@ fn run_wave(
 ) -> List<BlockId> {
   proved require fates.size == cluster.blocks.size
   proved require has_every_usable_group(groups, cluster, fates, wave)
+  proved require every group in groups { group < cluster.groups.size }
+  claim never panics
   claim is_next_wave(wave, cluster, old fates, fates)
   claim every block in 0..fates.size { fates[block] == (old fates)[block] or result.has(block) }
+  claim every block in result {
+    block < fates.size and is_best_repair(fates[block], block, cluster, old fates, wave)
+  }
 
   offers = offers_in(wave, cluster, fates, groups)
   blocks = offers.keys().sorted()
@@ -74,8 +85,8 @@ fn run_wave(
       }
     }
 
-    group = cheapest(offers[block], block, cluster, fetched)
     prove offers.has(block)
+    group = cheapest(offers[block], block, cluster, fetched)
     prove is_best_group(group, block, cluster, old fates, wave)
     fates[block] = :rebuilt(wave, group)
     fetched.extend(cluster.groups[group].members.filter(member => member != block))
@@ -85,9 +96,17 @@ fn run_wave(
 }
 
 fn groups_holding(blocks: [BlockId], groups_of: [List<GroupId>]) -> Set<GroupId> {
+  proved require every block in blocks { block < groups_of.size }
+  claim never panics
+  claim every group in result {
+    any held in groups_of { held.has(group) }
+  }
+
   claim every block in blocks {
     block < groups_of.size and every group in groups_of[block] { result.has(group) }
   }
+
+  claim if blocks.is_empty() { result.is_empty() }
 
   var groups = Set<GroupId>()
   for block in blocks { groups.extend(groups_of[block]) }
@@ -102,6 +121,9 @@ fn offers_in(
   groups: Set<GroupId>,
 ) -> Map<BlockId, List<GroupId>> {
   proved require fates.size == cluster.blocks.size
+  proved require every group in groups { group < cluster.groups.size }
+  claim never panics
+  claim every block, offered in result { block < fates.size and offered.size > 0 }
   claim every block, offered in result {
     every group in offered { can_rebuild(group, block, cluster, fates, wave) }
   }
@@ -126,6 +148,8 @@ fn offers_in(
 
 // Returns none unless exactly one of the members is missing when the wave begins.
 fn only_missing(members: [BlockId], fates: [Fate], wave: Int) -> BlockId? {
+  proved require every member in members { member < fates.size }
+  claim never panics
   claim if result is some(block) { is_only_missing(block, members, fates, wave) }
   claim every block in members {
     if is_only_missing(block, members, fates, wave) { result == block }
@@ -144,6 +168,9 @@ fn only_missing(members: [BlockId], fates: [Fate], wave: Int) -> BlockId? {
 // Chooses the group with the fewest reads from other racks. A tie goes to the one with the fewest
 // blocks that no repair has fetched yet, and then to the first in the input.
 fn cheapest(groups: [GroupId], block: BlockId, cluster: Cluster, fetched: Set<BlockId>) -> GroupId {
+  proved require block < cluster.blocks.size and groups.size > 0
+  proved require every group in groups { group < cluster.groups.size }
+  claim never panics
   claim groups.has(result)
   claim every group in groups {
     reads_from_other_racks(result, block, cluster) <= reads_from_other_racks(group, block, cluster)

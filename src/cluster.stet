@@ -30,6 +30,10 @@ pub fn Cluster.groups_by_block(self) -> List<List<GroupId>> {
     every member in group.members { result[member].has(id) }
   }
 
+  claim every held in result {
+    every id in held { id < @groups.size }
+  }
+
   var groups_of = List.filled(@blocks.size, List<GroupId>())
   for id, group in @groups {
     for member in group.members { groups_of[member].push(id) }

@@ -71,6 +71,44 @@ proof fn wave_keeps_the_rules(
   }
 }
 
+// Each wave but the last rebuilds a stuck block, and the last leaves no group to look at.
+spec fn waves_left(fates: [Fate], changed: Set<GroupId>) -> Int {
+  fates.count(fate => fate is :stuck) + if changed.is_empty() { 0 } else { 1 }
+}
+
+proof fn wave_makes_progress(
+  wave: Int,
+  cluster: Cluster,
+  before: [Fate],
+  after: [Fate],
+  rebuilt: [BlockId],
+) {
+  require ends_before(wave, before), is_next_wave(wave, cluster, before, after)
+  require every block in rebuilt {
+    block < after.size and is_best_repair(after[block], block, cluster, before, wave)
+  }
+
+  claim after.count(fate => fate is :stuck) + min(rebuilt.size, 1)
+    <= before.count(fate => fate is :stuck)
+
+  fewer_are_stuck(before, after)
+}
+
+proof fn fewer_are_stuck(before: [Fate], after: [Fate]) {
+  require after.size == before.size
+  require every block, fate in after { fate is not :stuck or before[block] is :stuck }
+  claim after.count(fate => fate is :stuck) <= before.count(fate => fate is :stuck)
+  claim every block, fate in after {
+    if fate is not :stuck and before[block] is :stuck {
+      after.count(other => other is :stuck) < before.count(other => other is :stuck)
+    }
+  }
+
+  if after.size > 0 {
+    fewer_are_stuck(before[..after.size - 1], after[..after.size - 1])
+  }
+}
+
 proof fn later_waves_are_empty(wave: Int, cluster: Cluster, fates: [Fate], changed: Set<GroupId>) {
   require is_ready_for(wave, cluster, fates, changed), changed.is_empty()
   claim stuck_blocks_hold_each_other(cluster, fates)
