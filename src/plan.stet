@@ -1,4 +1,6 @@
 // Arranges the fates of the blocks as waves of repairs and knots, for the report and the picture.
+part plan_rules, proofs/plan
+
 import ./cascade { Fate }
 import ./cluster { BlockId, Cluster, GroupId }
 import ./knots { Leftovers }
@@ -18,18 +20,24 @@ pub data Fetched {
   across_racks: Set<BlockId> = Set(),  // Those that some repair in another rack reads.
 }
 
-pub data Plan {
-  cluster: Cluster,
-  fates: List<Fate>,
-  waves: List<Wave>,
-  fetched: Fetched,
-  leftovers: Leftovers,
+// The report and the picture are made from a Plan alone, and only this module can build one.
+pub type Plan {
+  pub readonly cluster: Cluster,
+  pub readonly fates: List<Fate>,
+  pub readonly waves: List<Wave>,
+  pub readonly fetched: Fetched,
+  pub readonly leftovers: Leftovers,
 }
+  claim @fates == cascade.fates_of(@cluster)
+  claim lists_only_the_repairs(@waves, @cluster, @fates)
+  claim lists_every_repair(@waves, @fates)
+  claim holds_what_is_read(@fetched, @cluster, @fates)
 
 pub fn Plan.new(take cluster: Cluster) -> Plan {
+  claim result.cluster == old cluster
+
   fates = cascade.fates_of(cluster)
-  var waves = waves_of(cluster, fates)
-  mark_repeats(edit waves)
+  waves = waves_of(cluster, fates)
   fetched = fetched_by(cluster, fates)
   leftovers = knots.leftovers_of(cluster, fates)
   Plan { cluster, fates, waves, fetched, leftovers }
@@ -39,57 +47,90 @@ pub fn Plan.rebuilt_count(self) -> Int { @fates.count(fate => fate is :rebuilt(_
 pub fn Plan.stuck_count(self) -> Int { @fates.count(fate => fate is :stuck) }
 
 fn waves_of(cluster: Cluster, fates: [Fate]) -> List<Wave> {
-  var waves = List<Wave>()
-  for block, fate in fates {
-    :rebuilt(number, group) = fate else continue
-    reads = cluster.groups[group].members.filter(member => member != block).map(source => {
-      Read { block: source, is_cross_rack: cluster.is_cross_rack(source, block), is_repeat: false }
-    })
+  proved require fits(fates, cluster)
+  claim lists_only_the_repairs(result, cluster, fates)
+  claim lists_every_repair(result, fates)
 
-    while waves.size < number { waves.push(Wave { number: waves.size + 1, repairs: [] }) }
-    waves[number - 1].repairs.push(Repair { block, group, reads })
+  var waves = List<Wave>(), seen = Set<BlockId>()
+  schedule = blocks_by_wave(fates)
+  for index, blocks in schedule {
+    invariant waves.size == index
+    invariant every at, wave in waves { is_wave_of(wave, at + 1, schedule[at], cluster, fates) }
+
+    waves.push(wave_of(index + 1, blocks, cluster, fates, edit seen))
   }
 
   waves
 }
 
-fn mark_repeats(edit waves: [Wave]) {
-  var seen = Set<BlockId>()
-  for edit wave in waves {
-    for edit repair in wave.repairs {
-      for edit source in repair.reads {
-        source.is_repeat = seen.has(source.block)
-        seen.add(source.block)
-      }
-    }
+fn blocks_by_wave(fates: [Fate]) -> List<List<BlockId>> {
+  proved require every fate in fates {
+    if fate is :rebuilt(wave, _) { wave >= 1 }
   }
+
+  claim is_schedule_up_to(fates.size, result, fates)
+
+  var schedule = List<List<BlockId>>()
+  for block, fate in fates {
+    invariant is_schedule_up_to(block, schedule, fates)
+
+    :rebuilt(wave, _) = fate else continue
+    schedule.grow_to(wave, [])
+    schedule[wave - 1].push(block)
+  }
+
+  schedule
 }
 
-// Whether `source` is read to rebuild `target`.
-spec fn feeds(source: BlockId, target: Int, cluster: Cluster, fates: [Fate]) -> Bool {
-  source != target
-    and fates.get(target) is some(:rebuilt(_, id))
-    and cluster.groups.get(id) is some(group)
-    and group.members.has(source)
+// `seen` has the blocks that earlier repairs have read.
+fn wave_of(
+  number: Int,
+  blocks: [BlockId],
+  cluster: Cluster,
+  fates: [Fate],
+  edit seen: Set<BlockId>,
+) -> Wave {
+  proved require fits(fates, cluster)
+  proved require every block in blocks { is_rebuilt_in(number, block, fates) }
+  claim is_wave_of(result, number, blocks, cluster, fates)
+
+  var repairs = List<Repair>()
+  for index, block in blocks {
+    invariant repairs.size == index
+    invariant every at, repair in repairs {
+      repair.block == blocks[at] and follows_its_fate(repair, number, cluster, fates)
+    }
+
+    :rebuilt(_, group) = fates[block] else panic("a wave only has blocks that are rebuilt")
+    repairs.push(repair_of(block, group, cluster, edit seen))
+  }
+
+  Wave { number, repairs }
 }
 
-spec fn feeds_across_racks(source: BlockId, target: Int, cluster: Cluster, fates: [Fate]) -> Bool {
-  feeds(source, target, cluster, fates)
-    and cluster.blocks.get(source) is some(from)
-    and cluster.blocks.get(target) is some(to)
-    and from.rack != to.rack
+fn repair_of(block: BlockId, group: GroupId, cluster: Cluster, edit seen: Set<BlockId>) -> Repair {
+  proved require block < cluster.blocks.size and group < cluster.groups.size
+  claim result.block == block and result.group == group
+  claim reads_the_other_members(result, cluster)
+
+  var reads = List<Read>()
+  sources = cluster.groups[group].members.filter(member => member != block)
+  for index, source in sources {
+    invariant reads.size == index
+    invariant every at, done in reads {
+      done.block == sources[at] and knows_its_route(done, block, cluster)
+    }
+
+    is_cross_rack = cluster.is_cross_rack(source, block)
+    is_repeat = not seen.add(source)
+    reads.push(Read { block: source, is_cross_rack, is_repeat })
+  }
+
+  Repair { block, group, reads }
 }
 
 fn fetched_by(cluster: Cluster, fates: [Fate]) -> Fetched {
-  claim every source: BlockId {
-    result.blocks.has(source)
-      == any target in 0..fates.size { feeds(source, target, cluster, fates) }
-  }
-
-  claim every source: BlockId {
-    result.across_racks.has(source)
-      == any target in 0..fates.size { feeds_across_racks(source, target, cluster, fates) }
-  }
+  claim holds_what_is_read(result, cluster, fates)
 
   var fetched = Fetched {}
   for block, fate in fates {

@@ -1,0 +1,68 @@
+// What a plan has to say, as the terms of its claims. They share no code with it.
+part of plan
+
+spec fn knows_its_route(source: Read, target: BlockId, cluster: Cluster) -> Bool {
+  cluster.blocks.get(source.block) is some(from)
+    and cluster.blocks.get(target) is some(to)
+    and source.is_cross_rack == (from.rack != to.rack)
+}
+
+spec fn reads_the_other_members(repair: Repair, cluster: Cluster) -> Bool {
+  group = cluster.groups.get(repair.group) else return false
+  others = group.members.filter(member => member != repair.block)
+  repair.reads.size == others.size and every at, source in repair.reads {
+    source.block == others[at] and knows_its_route(source, repair.block, cluster)
+  }
+}
+
+spec fn follows_its_fate(repair: Repair, wave: Int, cluster: Cluster, fates: [Fate]) -> Bool {
+  fates.get(repair.block) is some(:rebuilt(own_wave, group))
+    and own_wave == wave
+    and group == repair.group
+    and reads_the_other_members(repair, cluster)
+}
+
+// A wave's repairs are in the order of their blocks, so none of them is listed twice.
+spec fn lists_only_the_repairs(waves: [Wave], cluster: Cluster, fates: [Fate]) -> Bool {
+  every index, wave in waves {
+    wave.number == index + 1 and every at, repair in wave.repairs {
+      follows_its_fate(repair, wave.number, cluster, fates)
+        and every earlier in 0..at { wave.repairs[earlier].block < repair.block }
+    }
+  }
+}
+
+spec fn lists_every_repair(waves: [Wave], fates: [Fate]) -> Bool {
+  every block, fate in fates {
+    if fate is :rebuilt(number, _) {
+      1 <= number <= waves.size
+        and any repair in waves[number - 1].repairs { repair.block == block }
+    }
+  }
+}
+
+// Whether `source` is read to rebuild `target`.
+spec fn feeds(source: BlockId, target: Int, cluster: Cluster, fates: [Fate]) -> Bool {
+  source != target
+    and fates.get(target) is some(:rebuilt(_, id))
+    and cluster.groups.get(id) is some(group)
+    and group.members.has(source)
+}
+
+spec fn feeds_across_racks(source: BlockId, target: Int, cluster: Cluster, fates: [Fate]) -> Bool {
+  feeds(source, target, cluster, fates)
+    and cluster.blocks.get(source) is some(from)
+    and cluster.blocks.get(target) is some(to)
+    and from.rack != to.rack
+}
+
+spec fn holds_what_is_read(fetched: Fetched, cluster: Cluster, fates: [Fate]) -> Bool {
+  (every source: BlockId {
+    fetched.blocks.has(source)
+      == any target in 0..fates.size { feeds(source, target, cluster, fates) }
+  })
+    and every source: BlockId {
+      fetched.across_racks.has(source)
+        == any target in 0..fates.size { feeds_across_racks(source, target, cluster, fates) }
+    }
+}
