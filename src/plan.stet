@@ -32,6 +32,8 @@ pub type Plan {
   claim lists_only_the_repairs(@waves, @cluster, @fates)
   claim lists_every_repair(@waves, @fates)
   claim holds_what_is_read(@fetched, @cluster, @fates)
+  claim marks_the_repeats(all_reads(@waves))
+  claim @waves.sum(wave => new_fetches_in(wave)) == @fetched.blocks.size
 
 pub fn Plan.new(take cluster: Cluster) -> Plan {
   claim result.cluster == old cluster
@@ -39,6 +41,7 @@ pub fn Plan.new(take cluster: Cluster) -> Plan {
   fates = cascade.fates_of(cluster)
   waves = waves_of(cluster, fates)
   fetched = fetched_by(cluster, fates)
+  proof new_fetches_add_up(waves, fetched, cluster, fates)
   leftovers = knots.leftovers_of(cluster, fates)
   Plan { cluster, fates, waves, fetched, leftovers }
 }
@@ -46,18 +49,27 @@ pub fn Plan.new(take cluster: Cluster) -> Plan {
 pub fn Plan.rebuilt_count(self) -> Int { @fates.count(fate => fate is :rebuilt(_, _)) }
 pub fn Plan.stuck_count(self) -> Int { @fates.count(fate => fate is :stuck) }
 
+pub fn Wave.new_fetch_count(self) -> Int {
+  claim result == new_fetches_in(self)
+
+  @repairs.sum(repair => repair.reads.count(source => not source.is_repeat))
+}
+
 fn waves_of(cluster: Cluster, fates: [Fate]) -> List<Wave> {
   proved require fits(fates, cluster)
   claim lists_only_the_repairs(result, cluster, fates)
   claim lists_every_repair(result, fates)
+  claim marks_the_repeats(all_reads(result))
 
   var waves = List<Wave>(), seen = Set<BlockId>()
   schedule = blocks_by_wave(fates)
   for index, blocks in schedule {
     invariant waves.size == index
     invariant every at, wave in waves { is_wave_of(wave, at + 1, schedule[at], cluster, fates) }
+    invariant has_seen(seen, all_reads(waves))
 
-    waves.push(wave_of(index + 1, blocks, cluster, fates, edit seen))
+    wave = wave_of(index + 1, blocks, cluster, fates, edit seen, proof_only(all_reads(waves)))
+    waves.push(wave)
   }
 
   waves
@@ -82,41 +94,53 @@ fn blocks_by_wave(fates: [Fate]) -> List<List<BlockId>> {
   schedule
 }
 
-// `seen` has the blocks that earlier repairs have read.
+// `seen` has the blocks of the `earlier` reads.
 fn wave_of(
   number: Int,
   blocks: [BlockId],
   cluster: Cluster,
   fates: [Fate],
   edit seen: Set<BlockId>,
+  earlier: ProofOnly<List<Read>>,
 ) -> Wave {
+  proved require has_seen(seen, earlier)
   proved require fits(fates, cluster)
   proved require every block in blocks { is_rebuilt_in(number, block, fates) }
   claim is_wave_of(result, number, blocks, cluster, fates)
+  claim has_seen(seen, earlier + reads_of(result.repairs))
 
   var repairs = List<Repair>()
   for index, block in blocks {
-    invariant repairs.size == index
+    invariant repairs.size == index and has_seen(seen, earlier + reads_of(repairs))
     invariant every at, repair in repairs {
       repair.block == blocks[at] and follows_its_fate(repair, number, cluster, fates)
     }
 
     :rebuilt(_, group) = fates[block] else panic("a wave only has blocks that are rebuilt")
-    repairs.push(repair_of(block, group, cluster, edit seen))
+    repair = repair_of(block, group, cluster, edit seen, proof_only(earlier + reads_of(repairs)))
+    repairs.push(repair)
   }
 
   Wave { number, repairs }
 }
 
-fn repair_of(block: BlockId, group: GroupId, cluster: Cluster, edit seen: Set<BlockId>) -> Repair {
+fn repair_of(
+  block: BlockId,
+  group: GroupId,
+  cluster: Cluster,
+  edit seen: Set<BlockId>,
+  earlier: ProofOnly<List<Read>>,
+) -> Repair {
+  proved require has_seen(seen, earlier)
   proved require block < cluster.blocks.size and group < cluster.groups.size
   claim result.block == block and result.group == group
   claim reads_the_other_members(result, cluster)
+  claim has_seen(seen, earlier + result.reads)
 
   var reads = List<Read>()
   sources = cluster.groups[group].members.filter(member => member != block)
   for index, source in sources {
-    invariant reads.size == index
+    invariant reads.size == index and has_seen(seen, earlier + reads)
     invariant every at, done in reads {
       done.block == sources[at] and knows_its_route(done, block, cluster)
     }

@@ -66,3 +66,17 @@ spec fn holds_what_is_read(fetched: Fetched, cluster: Cluster, fates: [Fate]) ->
         == any target in 0..fates.size { feeds_across_racks(source, target, cluster, fates) }
     }
 }
+
+spec fn reads_of(repairs: [Repair]) -> [Read] { repairs.flat_map(repair => repair.reads) }
+spec fn all_reads(waves: [Wave]) -> [Read] { waves.flat_map(wave => reads_of(wave.repairs)) }
+
+// The first read of each block is its one new fetch.
+spec fn marks_the_repeats(reads: [Read]) -> Bool {
+  every at, source in reads {
+    source.is_repeat == any earlier in 0..at { reads[earlier].block == source.block }
+  }
+}
+
+spec fn new_fetches_in(wave: Wave) -> Int {
+  wave.repairs.sum(repair => repair.reads.count(source => not source.is_repeat))
+}

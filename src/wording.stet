@@ -35,9 +35,8 @@ pub fn read_totals(plan: Plan) -> Text {
 }
 
 pub fn wave_totals(wave: Wave) -> Text {
-  fetches = wave.repairs.sum(repair => repair.reads.count(source => not source.is_repeat))
   repairs = wave.repairs.size.with_noun("repair", "repairs")
-  "{repairs}, {fetches.with_noun("new fetch", "new fetches")}"
+  "{repairs}, {wave.new_fetch_count().with_noun("new fetch", "new fetches")}"
 }
 
 pub fn knot_totals(knot: Knot) -> Text {

@@ -38,3 +38,119 @@ spec fn is_wave_of(
     repair.block == blocks[at] and follows_its_fate(repair, number, cluster, fates)
   }
 }
+
+spec fn holds_the_blocks_of(blocks: Set<BlockId>, reads: [Read]) -> Bool {
+  every block: BlockId {
+    blocks.has(block) == any source in reads { source.block == block }
+  }
+}
+
+spec fn has_seen(seen: Set<BlockId>, reads: [Read]) -> Bool {
+  marks_the_repeats(reads) and holds_the_blocks_of(seen, reads)
+}
+
+proof fn new_fetches_add_up(waves: [Wave], fetched: Fetched, cluster: Cluster, fates: [Fate]) {
+  require lists_only_the_repairs(waves, cluster, fates), lists_every_repair(waves, fates)
+  require holds_what_is_read(fetched, cluster, fates), marks_the_repeats(all_reads(waves))
+  claim waves.sum(wave => new_fetches_in(wave)) == fetched.blocks.size
+
+  prove every block: BlockId {
+    fetched.blocks.has(block) == any source in all_reads(waves) { source.block == block }
+  } by {
+    reads_are_what_feeds(block, waves, cluster, fates)
+    all_reads_has(block, waves)
+  }
+
+  one_new_fetch_each(fetched.blocks, all_reads(waves))
+  sum_of_waves(waves)
+}
+
+spec fn is_read_by(block: BlockId, repair: Repair) -> Bool {
+  opaque
+  any source in repair.reads { source.block == block }
+}
+
+spec fn is_read_in(block: BlockId, waves: [Wave]) -> Bool {
+  any wave in waves {
+    any repair in wave.repairs { is_read_by(block, repair) }
+  }
+}
+
+proof fn reads_what_feeds_it(
+  block: BlockId,
+  repair: Repair,
+  wave: Int,
+  cluster: Cluster,
+  fates: [Fate],
+) {
+  require follows_its_fate(repair, wave, cluster, fates)
+  claim is_read_by(block, repair) == feeds(block, repair.block, cluster, fates)
+}
+
+proof fn reads_are_what_feeds(block: BlockId, waves: [Wave], cluster: Cluster, fates: [Fate]) {
+  require lists_only_the_repairs(waves, cluster, fates), lists_every_repair(waves, fates)
+  claim is_read_in(block, waves)
+    == any target in 0..fates.size { feeds(block, target, cluster, fates) }
+
+  prove every wave in waves {
+    every repair in wave.repairs {
+      is_read_by(block, repair) == feeds(block, repair.block, cluster, fates)
+    }
+  } by {
+    reads_what_feeds_it(block, repair, wave.number, cluster, fates)
+  }
+}
+
+proof fn reads_of_has(block: BlockId, repairs: [Repair]) {
+  claim (any source in reads_of(repairs) { source.block == block })
+    == any repair in repairs { is_read_by(block, repair) }
+}
+
+proof fn all_reads_has(block: BlockId, waves: [Wave]) {
+  claim (any source in all_reads(waves) { source.block == block }) == is_read_in(block, waves)
+
+  if waves.last() is some(last) {
+    all_reads_has(block, waves[..waves.size - 1])
+    reads_of_has(block, last.repairs)
+    prove all_reads(waves) == all_reads(waves[..waves.size - 1]) + reads_of(last.repairs)
+  }
+}
+
+proof fn one_new_fetch_each(blocks: Set<BlockId>, reads: [Read]) {
+  require has_seen(blocks, reads)
+  claim reads.count(source => not source.is_repeat) == blocks.size
+
+  firsts = first_reads(reads)
+  pigeonhole(firsts, block => block, blocks.keys())
+  pigeonhole(blocks.keys(), block => block, firsts)
+}
+
+spec fn first_reads(reads: [Read]) -> [BlockId] {
+  require marks_the_repeats(reads)
+  claim result.size == reads.count(source => not source.is_repeat)
+  claim result.all_distinct(block => block)
+  claim every block in result {
+    any source in reads { source.block == block }
+  }
+
+  claim every source in reads { result.has(source.block) }
+
+  last = reads.last() else return []
+  before = first_reads(reads[..reads.size - 1])
+  if last.is_repeat { before } else { before + [last.block] }
+}
+
+proof fn sum_of_repairs(repairs: [Repair]) {
+  claim repairs.sum(repair => repair.reads.count(source => not source.is_repeat))
+    == reads_of(repairs).count(source => not source.is_repeat)
+}
+
+proof fn sum_of_waves(waves: [Wave]) {
+  claim waves.sum(wave => new_fetches_in(wave))
+    == all_reads(waves).count(source => not source.is_repeat)
+
+  if waves.last() is some(last) {
+    sum_of_waves(waves[..waves.size - 1])
+    sum_of_repairs(last.repairs)
+  }
+}
