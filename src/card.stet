@@ -64,9 +64,7 @@ pub fn draw(plan: Plan, repair: Repair, widths: Widths) -> Card {
   Card { figure, inlets, outlet }
 }
 
-fn cost(repair: Repair) -> Text {
-  "{repair.reads.count(source => source.is_cross_rack)} cross-rack"
-}
+fn cost(repair: Repair) -> Text { "{repair.cross_rack_count()} cross-rack" }
 
 fn stroke_of(source: Read) -> Stroke {
   match (source.is_cross_rack, source.is_repeat) {

@@ -22,6 +22,7 @@ pub fn fates_of(cluster: Cluster) -> List<Fate> {
   claim only_failed_racks_are_missing(cluster, result)
   claim repairs_use_best_groups(cluster, result)
   claim stuck_blocks_hold_each_other(cluster, result)
+  claim leaves_no_gap(result)
   claim every wave: Int {
     if wave >= 1 { misses_no_repair(cluster, result, wave) }
   }
@@ -53,6 +54,7 @@ pub fn fates_of(cluster: Cluster) -> List<Fate> {
   }
 
   proof later_waves_are_empty(wave, cluster, fates, changed)
+  proof waves_follow_each_other(wave, cluster, fates, changed)
   fates
 }
 

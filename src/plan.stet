@@ -28,26 +28,41 @@ pub type Plan {
   pub readonly fetched: Fetched,
   pub readonly leftovers: Leftovers,
 }
-  claim @fates == cascade.fates_of(@cluster)
+  claim cascade.keeps_the_rules(@cluster, @fates)
   claim lists_only_the_repairs(@waves, @cluster, @fates)
   claim lists_every_repair(@waves, @fates)
+  claim every wave in @waves { wave.repairs.size > 0 }
+  claim @waves.sum(wave => wave.repairs.size) == @fates.count(fate => fate is :rebuilt(_, _))
   claim holds_what_is_read(@fetched, @cluster, @fates)
   claim marks_the_repeats(all_reads(@waves))
   claim @waves.sum(wave => new_fetches_in(wave)) == @fetched.blocks.size
 
 pub fn Plan.new(take cluster: Cluster) -> Plan {
-  claim result.cluster == old cluster
+  claim result.cluster == old cluster and result.fates == cascade.fates_of(old cluster)
 
   fates = cascade.fates_of(cluster)
   waves = waves_of(cluster, fates)
+  proof no_wave_is_empty(waves, cluster, fates)
   fetched = fetched_by(cluster, fates)
   proof new_fetches_add_up(waves, fetched, cluster, fates)
   leftovers = knots.leftovers_of(cluster, fates)
   Plan { cluster, fates, waves, fetched, leftovers }
 }
 
-pub fn Plan.rebuilt_count(self) -> Int { @fates.count(fate => fate is :rebuilt(_, _)) }
-pub fn Plan.stuck_count(self) -> Int { @fates.count(fate => fate is :stuck) }
+pub fn Plan.rebuilt_count(self) -> Int {
+  claim result == @waves.sum(wave => wave.repairs.size)
+
+  @fates.count(fate => fate is :rebuilt(_, _))
+}
+
+pub fn Plan.stuck_count(self) -> Int {
+  claim result + @waves.sum(wave => wave.repairs.size) == missing_count(@cluster)
+
+  proof missing_blocks_add_up(@cluster, @fates, @fates.size)
+  @fates.count(fate => fate is :stuck)
+}
+
+pub fn Repair.cross_rack_count(self) -> Int { @reads.count(source => source.is_cross_rack) }
 
 pub fn Wave.new_fetch_count(self) -> Int {
   claim result == new_fetches_in(self)
@@ -60,6 +75,8 @@ fn waves_of(cluster: Cluster, fates: [Fate]) -> List<Wave> {
   claim lists_only_the_repairs(result, cluster, fates)
   claim lists_every_repair(result, fates)
   claim marks_the_repeats(all_reads(result))
+  claim result.sum(wave => wave.repairs.size) == fates.count(fate => fate is :rebuilt(_, _))
+  claim if result.last() is some(last) { last.repairs.size > 0 }
 
   var waves = List<Wave>(), seen = Set<BlockId>()
   schedule = blocks_by_wave(fates)
@@ -67,6 +84,7 @@ fn waves_of(cluster: Cluster, fates: [Fate]) -> List<Wave> {
     invariant waves.size == index
     invariant every at, wave in waves { is_wave_of(wave, at + 1, schedule[at], cluster, fates) }
     invariant has_seen(seen, all_reads(waves))
+    invariant waves.sum(wave => wave.repairs.size) == schedule[..index].sum(done => done.size)
 
     wave = wave_of(index + 1, blocks, cluster, fates, edit seen, proof_only(all_reads(waves)))
     waves.push(wave)
@@ -81,10 +99,15 @@ fn blocks_by_wave(fates: [Fate]) -> List<List<BlockId>> {
   }
 
   claim is_schedule_up_to(fates.size, result, fates)
+  claim result.sum(blocks => blocks.size) == fates.count(fate => fate is :rebuilt(_, _))
+  claim if result.last() is some(last) { last.size > 0 }
 
   var schedule = List<List<BlockId>>()
   for block, fate in fates {
     invariant is_schedule_up_to(block, schedule, fates)
+    invariant if schedule.last() is some(last) { last.size > 0 }
+    invariant schedule.sum(blocks => blocks.size)
+      == fates[..block].count(done => done is :rebuilt(_, _))
 
     :rebuilt(wave, _) = fate else continue
     schedule.grow_to(wave, [])

@@ -80,3 +80,27 @@ spec fn marks_the_repeats(reads: [Read]) -> Bool {
 spec fn new_fetches_in(wave: Wave) -> Int {
   wave.repairs.sum(repair => repair.reads.count(source => not source.is_repeat))
 }
+
+spec fn missing_count(cluster: Cluster) -> Int {
+  cluster.blocks.count(block => cluster.racks.get(block.rack) is some(rack) and rack.has_failed)
+}
+
+// The harm to rule out is sending someone to read a block that isn't there yet.
+pub proof fn every_read_finds_its_block(plan: Plan, index: Size, repair: Repair, source: Read) {
+  require index < plan.waves.size, plan.waves[index].repairs.has(repair), repair.reads.has(source)
+  claim not plan.cluster.racks[plan.cluster.blocks[source.block].rack].has_failed
+    or any earlier in 0..index {
+      any other in plan.waves[earlier].repairs { other.block == source.block }
+    }
+}
+
+// The number on a card is the one that the cascade's claims show to be the least.
+pub proof fn cards_give_the_true_cost(plan: Plan, index: Size, repair: Repair) {
+  require index < plan.waves.size, plan.waves[index].repairs.has(repair)
+  claim repair.cross_rack_count()
+    == cascade.reads_from_other_racks(repair.group, repair.block, plan.cluster)
+
+  prove follows_its_fate(repair, index + 1, plan.cluster, plan.fates)
+
+  cost_follows_the_routes(repair, plan.cluster)
+}

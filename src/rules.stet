@@ -19,7 +19,7 @@ spec fn can_rebuild(group: Int, block: Int, cluster: Cluster, fates: [Fate], wav
     and is_only_missing(block, cluster.groups[group].members, fates, wave)
 }
 
-spec fn reads_from_other_racks(group: Int, block: Int, cluster: Cluster) -> Int {
+pub spec fn reads_from_other_racks(group: Int, block: Int, cluster: Cluster) -> Int {
   if not (0 <= group < cluster.groups.size and 0 <= block < cluster.blocks.size) { return 0 }
   home = cluster.blocks[block].rack
   cluster.groups[group].members.count(member => {
@@ -36,7 +36,7 @@ spec fn is_best_group(group: Int, block: Int, cluster: Cluster, fates: [Fate], w
   }
 }
 
-spec fn only_failed_racks_are_missing(cluster: Cluster, fates: [Fate]) -> Bool {
+pub spec fn only_failed_racks_are_missing(cluster: Cluster, fates: [Fate]) -> Bool {
   fates.size == cluster.blocks.size and every id, block in cluster.blocks {
     (fates[id] is not :survived) == cluster.racks[block.rack].has_failed
   }
@@ -61,6 +61,15 @@ spec fn misses_no_repair(cluster: Cluster, fates: [Fate], wave: Int) -> Bool {
   }
 }
 
+// A block only waits for a wave if the wave before it rebuilds something.
+pub spec fn leaves_no_gap(fates: [Fate]) -> Bool {
+  every fate in fates {
+    if fate is :rebuilt(wave, _) and wave > 1 {
+      any other in fates { other is :rebuilt(earlier, _) and earlier == wave - 1 }
+    }
+  }
+}
+
 // Every group of a stuck block has another member that is stuck.
 spec fn stuck_blocks_hold_each_other(cluster: Cluster, fates: [Fate]) -> Bool {
   every group in cluster.groups {
@@ -70,6 +79,16 @@ spec fn stuck_blocks_hold_each_other(cluster: Cluster, fates: [Fate]) -> Bool {
       }
     }
   }
+}
+
+// The rules above, together, for the types that hold some fates.
+pub spec fn keeps_the_rules(cluster: Cluster, fates: [Fate]) -> Bool {
+  only_failed_racks_are_missing(cluster, fates)
+    and repairs_use_best_groups(cluster, fates)
+    and stuck_blocks_hold_each_other(cluster, fates)
+    and every wave: Int {
+      if wave >= 1 { misses_no_repair(cluster, fates, wave) }
+    }
 }
 
 // Someone could rebuild these blocks by hand, one at a time and in this order, each from a group

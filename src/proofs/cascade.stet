@@ -117,6 +117,24 @@ proof fn later_waves_are_empty(wave: Int, cluster: Cluster, fates: [Fate], chang
   }
 }
 
+proof fn waves_follow_each_other(
+  wave: Int,
+  cluster: Cluster,
+  fates: [Fate],
+  changed: Set<GroupId>,
+) {
+  require is_ready_for(wave, cluster, fates, changed)
+  claim leaves_no_gap(fates)
+
+  prove every block, fate in fates {
+    if fate is :rebuilt(own_wave, group) and own_wave > 1 {
+      misses_no_repair(cluster, fates, own_wave - 1)
+        and can_rebuild(group, block, cluster, fates, own_wave)
+        and not can_rebuild(group, block, cluster, fates, own_wave - 1)
+    }
+  }
+}
+
 proof fn first_steps_avoid_stuck_blocks(
   cluster: Cluster,
   fates: [Fate],

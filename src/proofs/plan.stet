@@ -154,3 +154,68 @@ proof fn sum_of_waves(waves: [Wave]) {
     sum_of_repairs(last.repairs)
   }
 }
+
+proof fn no_wave_is_empty(waves: [Wave], cluster: Cluster, fates: [Fate]) {
+  require cascade.leaves_no_gap(fates)
+  require lists_only_the_repairs(waves, cluster, fates), lists_every_repair(waves, fates)
+  require if waves.last() is some(last) { last.repairs.size > 0 }
+  claim every wave in waves { wave.repairs.size > 0 }
+
+  prove every index in 1..waves.size {
+    if waves[index].repairs.size > 0 {
+      is_rebuilt_in(index + 1, waves[index].repairs[0].block, fates)
+        and waves[index - 1].repairs.size > 0
+    }
+  }
+
+  prove every index in 0..waves.size { waves[index].repairs.size > 0 } by {
+    filled_from(waves, index)
+  }
+}
+
+proof fn filled_from(waves: [Wave], index: Int) {
+  require 0 <= index < waves.size, waves[waves.size - 1].repairs.size > 0
+  require every at in 1..waves.size {
+    waves[at].repairs.size == 0 or waves[at - 1].repairs.size > 0
+  }
+
+  claim waves[index].repairs.size > 0
+  decreases waves.size - index
+
+  if index + 1 < waves.size { filled_from(waves, index + 1) }
+}
+
+proof fn missing_blocks_add_up(cluster: Cluster, fates: [Fate], end: Int) {
+  require cascade.only_failed_racks_are_missing(cluster, fates), 0 <= end <= fates.size
+  claim fates[..end].count(fate => fate is :stuck)
+      + fates[..end].count(fate => fate is :rebuilt(_, _))
+    == cluster.blocks[..end].count(
+      block => cluster.racks.get(block.rack) is some(rack) and rack.has_failed
+    )
+
+  if end > 0 { missing_blocks_add_up(cluster, fates, end - 1) }
+}
+
+proof fn cost_follows_the_routes(repair: Repair, cluster: Cluster) {
+  require reads_the_other_members(repair, cluster), repair.block < cluster.blocks.size
+  claim repair.reads.count(source => source.is_cross_rack)
+    == cascade.reads_from_other_racks(repair.group, repair.block, cluster)
+
+  members = cluster.groups[repair.group].members
+  home = cluster.blocks[repair.block].rack
+  others = members.filter(member => member != repair.block)
+  prove every end in 0..=others.size {
+    repair.reads[..end].count(source => source.is_cross_rack) == others[..end].count(
+      member => cluster.blocks.get(member) is some(source) and source.rack != home
+    )
+  }
+
+  prove every end in 0..=members.size {
+    members[..end]
+        .filter(member => member != repair.block)
+        .count(member => cluster.blocks.get(member) is some(source) and source.rack != home)
+      == members[..end].count(
+        member => cluster.blocks.get(member) is some(source) and source.rack != home
+      )
+  }
+}
