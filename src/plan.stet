@@ -36,6 +36,8 @@ pub type Plan {
   claim holds_what_is_read(@fetched, @cluster, @fates)
   claim marks_the_repeats(all_reads(@waves))
   claim @waves.sum(wave => new_fetches_in(wave)) == @fetched.blocks.size
+  claim knots.lists_each_stuck_block_once(@leftovers, @cluster, @fates)
+  claim every knot in @leftovers.knots { knots.has_just_its_groups(knot, @cluster, @fates) }
 
 pub fn Plan.new(take cluster: Cluster) -> Plan {
   claim result.cluster == old cluster and result.fates == cascade.fates_of(old cluster)
