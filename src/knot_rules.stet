@@ -61,3 +61,28 @@ pub spec fn has_just_its_groups(knot: Knot, cluster: Cluster, fates: [Fate]) -> 
       }
     }
 }
+
+spec fn is_on(side: [BlockId], block: Int) -> Bool {
+  any other in side { other == block }
+}
+
+// No group has one stuck member on this side and another off it.
+spec fn cuts_no_group(side: [BlockId], cluster: Cluster, fates: [Fate]) -> Bool {
+  every group in cluster.groups {
+    every a in group.members {
+      every b in group.members {
+        if is_stuck(a, fates) and is_stuck(b, fates) { is_on(side, a) == is_on(side, b) }
+      }
+    }
+  }
+}
+
+// The harm to rule out is showing two separate problems as one. However the blocks are divided
+// without cutting a group, the whole knot is on one side.
+pub spec fn is_one_piece(knot: Knot, cluster: Cluster, fates: [Fate]) -> Bool {
+  every side: List<BlockId> {
+    if cuts_no_group(side, cluster, fates) {
+      every block in knot.blocks { is_on(side, block) == is_on(side, knot.blocks[0]) }
+    }
+  }
+}

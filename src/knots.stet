@@ -19,6 +19,7 @@ pub fn leftovers_of(cluster: Cluster, fates: [Fate]) -> Leftovers {
   proved require fates.size == cluster.blocks.size
   claim lists_each_stuck_block_once(result, cluster, fates)
   claim every knot in result.knots { has_just_its_groups(knot, cluster, fates) }
+  claim every knot in result.knots { is_one_piece(knot, cluster, fates) }
 
   bindings = bindings_of(cluster, fates)
   roots = roots_of(bindings, fates.size)
@@ -26,6 +27,7 @@ pub fn leftovers_of(cluster: Cluster, fates: [Fate]) -> Leftovers {
   knots = gather(bound, bindings, roots)
   proof blocks_are_listed_once(knots, ungrouped, bound, bindings, roots, cluster, fates)
   proof knots_have_their_groups(knots, ungrouped, bound, bindings, roots, cluster, fates)
+  proof knots_are_in_one_piece(knots, bound, bindings, roots, cluster, fates)
   Leftovers { knots, ungrouped }
 }
 
@@ -48,14 +50,16 @@ fn bindings_of(cluster: Cluster, fates: [Fate]) -> List<Binding> {
 fn roots_of(bindings: [Binding], block_count: Size) -> List<BlockId> {
   proved require are_within(block_count, bindings)
   claim result.size == block_count and joins_each_binding(result, bindings)
+  claim joins_nothing_else(result, bindings)
 
   var ties = UnionFind.new()
   for index, binding in bindings {
+    invariant ties_nothing_else(ties, bindings)
     invariant every done in bindings[..index] { is_tied(ties, done, done.stuck.size) }
 
     for at, member in binding.stuck {
       invariant every done in bindings[..index] { is_tied(ties, done, done.stuck.size) }
-      invariant is_tied(ties, binding, at)
+      invariant is_tied(ties, binding, at) and ties_nothing_else(ties, bindings)
 
       _ = ties.union(binding.stuck[0], member)
     }

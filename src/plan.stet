@@ -38,6 +38,7 @@ pub type Plan {
   claim @waves.sum(wave => new_fetches_in(wave)) == @fetched.blocks.size
   claim knots.lists_each_stuck_block_once(@leftovers, @cluster, @fates)
   claim every knot in @leftovers.knots { knots.has_just_its_groups(knot, @cluster, @fates) }
+  claim every knot in @leftovers.knots { knots.is_one_piece(knot, @cluster, @fates) }
 
 pub fn Plan.new(take cluster: Cluster) -> Plan {
   claim result.cluster == old cluster and result.fates == cascade.fates_of(old cluster)

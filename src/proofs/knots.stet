@@ -143,3 +143,51 @@ proof fn knots_have_their_groups(
     }
   }
 }
+
+spec fn cuts_no_binding(side: [BlockId], bindings: [Binding]) -> Bool {
+  every binding in bindings {
+    every block in binding.stuck { is_on(side, block) == is_on(side, binding.stuck[0]) }
+  }
+}
+
+spec fn ties_nothing_else(ties: UnionFind, bindings: [Binding]) -> Bool {
+  every side: List<BlockId> {
+    if cuts_no_binding(side, bindings) {
+      every block: BlockId {
+        is_on(side, block) == is_on(side, ties.smallest_in_set(block))
+      }
+    }
+  }
+}
+
+spec fn joins_nothing_else(roots: [BlockId], bindings: [Binding]) -> Bool {
+  every side: List<BlockId> {
+    if cuts_no_binding(side, bindings) {
+      every block, root in roots { is_on(side, block) == is_on(side, root) }
+    }
+  }
+}
+
+proof fn knots_are_in_one_piece(
+  knots: [Knot],
+  bound: [BlockId],
+  bindings: [Binding],
+  roots: [BlockId],
+  cluster: Cluster,
+  fates: [Fate],
+) {
+  require are_the_bindings_up_to(cluster.groups.size, bindings, cluster, fates)
+  require are_gathered(knots, bound, bindings, roots), joins_nothing_else(roots, bindings)
+  require every block in bound { block < roots.size }
+  claim every knot in knots { is_one_piece(knot, cluster, fates) }
+
+  prove every side: List<BlockId> {
+    if cuts_no_group(side, cluster, fates) { cuts_no_binding(side, bindings) }
+  }
+
+  prove every knot in knots {
+    every block in knot.blocks {
+      block < roots.size and roots[block] == root_of_knot(knot, roots)
+    }
+  }
+}
