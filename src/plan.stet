@@ -41,6 +41,9 @@ pub type Plan {
   claim every knot in @leftovers.knots { knots.is_one_piece(knot, @cluster, @fates) }
 
 pub fn Plan.new(take cluster: Cluster) -> Plan {
+  require cluster.blocks.size <= 1 << 32  // A UnionFind can't hold more, and nor can the parser.
+  claim terminates
+  claim never panics
   claim result.cluster == old cluster and result.fates == cascade.fates_of(old cluster)
 
   fates = cascade.fates_of(cluster)
