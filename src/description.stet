@@ -41,6 +41,30 @@ const separators = ascii_set(" \t\r,")
 const byte_order_mark = "\u{feff}"
 
 pub fn parse(input: [u8]) -> Cluster {
+  claim if succeeds { marks_the_failed_racks(result.racks, statements_in(input)) }
+
+  cluster_from(statements_in(input))
+}
+
+spec fn names_as_failed(statement: Statement, rack: Text) -> Bool {
+  statement.subject is :failed and statement.names.has(rack)
+}
+
+// A rack is marked if and only if a `failed:` line names it, and each such name is a rack's.
+spec fn marks_the_failed_racks(racks: [Rack], statements: [Statement]) -> Bool {
+  (every rack in racks {
+    rack.has_failed == any statement in statements { names_as_failed(statement, rack.name) }
+  })
+    and every statement in statements {
+      every name in statement.names {
+        if statement.subject is :failed {
+          any rack in racks { rack.name == name }
+        }
+      }
+    }
+}
+
+fn statements_in(input: [u8]) -> List<Statement> {
   var statements = List<Statement>(), line_number = 0
   for line in (input.strip_prefix(byte_order_mark) else input).split('\n') {
     line_number += 1
@@ -51,10 +75,18 @@ pub fn parse(input: [u8]) -> Cluster {
     if statement is some(found) { statements.push(found) }
   }
 
+  statements
+}
+
+fn cluster_from(statements: [Statement]) -> Cluster {
+  claim if succeeds { marks_the_failed_racks(result.racks, statements) }
+
   // Racks go first, since the other lines refer to them and to their blocks.
   var draft = Draft {}
   racks_first = statements.sorted_by(statement => statement.subject is not :rack(_))
-  for statement in racks_first {
+  for index, statement in racks_first {
+    invariant marks_the_failed_racks(draft.racks, racks_first[..index])
+
     draft.add(statement) catch problem {
       fail Mistake { line_number: statement.line_number, problem }
     }
@@ -117,19 +149,43 @@ type Draft {
   block_ids: Map<Text, BlockId> = Map(),
   group_names: Set<Text> = Set(),
 }
+  claim every name, id in @rack_ids { id < @racks.size and @racks[id].name == name }
+  claim every id, rack in @racks { @rack_ids.get(rack.name) == id }
 
 fn Draft.add(edit self, statement: Statement) {
   match statement.subject {
     :rack(name) => @add_to_rack(name, statement.names)
     :group(name) => @add_group(name, statement.names)
-    :failed => for name in statement.names {
-      rack = @rack_ids.get(name) else fail Problem.unknown_rack(name)
-      @racks[rack].has_failed = true
+    :failed => @mark_failed(statement.names)
+  }
+}
+
+fn Draft.mark_failed(edit self, names: [Text]) {
+  claim succeeds == every name in names {
+    any rack in old @racks { rack.name == name }
+  }
+
+  claim if succeeds {
+    @racks.size == (old @racks).size and every id, rack in old @racks {
+      @racks[id].name == rack.name
+        and @racks[id].has_failed == (rack.has_failed or names.has(rack.name))
     }
+  }
+
+  for name in names {
+    rack = @rack_ids.get(name) else fail Problem.unknown_rack(name)
+    @racks[rack].has_failed = true
   }
 }
 
 fn Draft.add_to_rack(edit self, name: Str, block_names: [Text]) {
+  claim @racks
+    == if (old @racks).any(rack => rack.name == name) {
+      old @racks
+    } else {
+      old @racks + [Rack { name }]
+    }
+
   rack = @rack_ids.get_or_insert(name, @racks.size)
   if rack == @racks.size { @racks.push(Rack { name }) }
 
