@@ -44,8 +44,24 @@ pub fn Cluster.groups_by_block(self) -> List<List<GroupId>> {
 
 pub data UnknownRack { name: Text }
 
+// `after` is `before` with exactly these racks marked as failed.
+pub spec fn is_with_failed(after: Cluster, before: Cluster, names: [Text]) -> Bool {
+  after.blocks == before.blocks
+    and after.groups == before.groups
+    and after.racks.size == before.racks.size
+    and every id, rack in after.racks {
+      rack.name == before.racks[id].name and rack.has_failed == names.has(rack.name)
+    }
+}
+
 // Makes these the racks that have failed, in place of any others.
 pub fn Cluster.set_failed(edit self, names: [Text]) {
+  claim succeeds == every name in names {
+    any rack in old @racks { rack.name == name }
+  }
+
+  claim if succeeds { is_with_failed(self, old self, names) } else { self == old self }
+
   for name in names {
     if not @racks.any(rack => rack.name == name) { fail UnknownRack { name } }
   }

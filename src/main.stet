@@ -2,7 +2,7 @@
 import cli
 import io
 import system
-import ./cluster { Cluster }
+import ./cluster { Cluster, is_with_failed }
 import ./description
 import ./picture
 import ./plan { Plan }
@@ -24,28 +24,59 @@ Options is cli.Cli {
 type Failure = bad_description(Text) | bad_option(Text) | read_failed(Text) | write_failed(Text)
 
 fn run(options: Options) {
-  plan = Plan(read_cluster(options))
+  // What is written is the text or the picture of the plan for this input and these options.
+  claim before write_output(_, written) {
+    any read_input(_) returned input {
+      cluster_for(input, options.failed) returns cluster
+        and written
+          == if options.text {
+            report.text_of(Plan(cluster))
+          } else {
+            picture.svg_of(Plan(cluster))
+          }
+    }
+  }
+
+  plan = Plan(cluster_for(read_input(options.file), options.failed))
   output = if options.text { report.text_of(plan) } else { picture.svg_of(plan) }
   write_output(options, output) catch io.Error(e) { fail Failure.write_failed("{e}") }
 }
 
-fn read_cluster(options: Options) -> Cluster {
-  input = io.reader_or_stdin(options.file.path()).read_all() catch e {
-    fail Failure.read_failed("{e}")
+fn read_input(file: cli.FileOrDash) -> List<u8> {
+  io.reader_or_stdin(file.path()).read_all() catch e { fail Failure.read_failed("{e}") }
+}
+
+// `failed` has the value of each --failed.
+fn cluster_for(input: [u8], failed: [Text]) -> Cluster {
+  claim if succeeds {
+    if failed.is_empty() {
+      result == description.parse(input)
+    } else {
+      is_with_failed(result, description.parse(input), rack_names(failed))
+    }
   }
+
+  // It's refused only for a mistake in the input, or for a rack that isn't there.
+  claim succeeds
+    == (description.parse(input) returns described and every name in rack_names(failed) {
+      any rack in described.racks { rack.name == name }
+    })
 
   var cluster = description.parse(input) catch mistake {
     fail Failure.bad_description("line {mistake.line_number}: {mistake.problem.message()}")
   }
 
-  if not options.failed.is_empty() {
-    names = options.failed.flat_map(list => list.split(',').map(name => copy name.trim()))
-    cluster.set_failed(names) catch unknown {
+  if not failed.is_empty() {
+    cluster.set_failed(rack_names(failed)) catch unknown {
       fail Failure.bad_option("--failed: there is no rack \"{unknown.name}\"")
     }
   }
 
   cluster
+}
+
+fn rack_names(lists: [Text]) -> List<Text> {
+  lists.flat_map(list => list.split(',').map(name => copy name.trim()))
 }
 
 fn write_output(options: Options, output: Str) {
