@@ -1,4 +1,5 @@
 import tasks
+import ./samples { description_of, each_cluster }
 
 const sample = "rack A: a1 a2\nrack B: b1\ngroup g: a1 b1\nfailed: A\n"
 
@@ -25,6 +26,23 @@ test "the same cluster can be written in several ways" {
   expect parse(text) == parse(sample)
 }
 
+test "any cluster that is written out reads back the same" {
+  cluster = each_cluster(300)
+  expect parse(description_of(cluster)) == cluster
+}
+
+test "a failure names a rack exactly, and not one with a similar name" {
+  (line, marks) = each(
+    ("failed: A", [true, false, false, false]),
+    ("failed: a,failed", [false, true, false, true]),
+    ("failed:\tAA # A", [false, false, true, false]),
+    ("# failed: A", [false, false, false, false]),
+  )
+
+  cluster = parse("rack A:\nrack a:\nrack AA:\nrack failed: A\n{line}")
+  expect cluster.racks.map(rack => rack.has_failed) == marks
+}
+
 test "a block's name may have a # or a colon inside it" {
   expect parse("rack A: disk#3 osd:7 é").blocks.map(block => block.name) == ["disk#3", "osd:7", "é"]
 }
@@ -47,6 +65,7 @@ test "each mistake is reported with its line" {
   expect complaint_about("group h: a2 a2") == "block a2 is in this group twice"
   expect complaint_about("group h: a2 A1") == "block A1 isn't in any rack"
   expect complaint_about("failed: C") == "there is no rack C"
+  expect complaint_about("failed: B C") == "there is no rack C"
   expect complaint_about([0xff]) == "the text isn't UTF-8"
 }
 

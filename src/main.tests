@@ -1,5 +1,7 @@
 // These tests run the real main on a simulated machine.
 import server/scenarios { CommandResult, read_file, run_command }
+import ./expected { Expected }
+import ./samples { description_of, random_cluster }
 
 const mirror = "rack A: a\nrack B: b\ngroup g: a b\nfailed: A\n"
 const mirror_report = """
@@ -45,6 +47,34 @@ test "--failed replaces the failures in the file" with scenarios {
       exit_code: 2,
       stderr: "repair-cascade: --failed: there is no rack \"C\"\n",
     }
+  })
+}
+
+test "the plan is for just the racks that --failed names, whichever the file does" with scenarios {
+  var cluster = random_cluster(u64(each(0..8)))
+  input = description_of(cluster)
+  failed = each([1, 1], [0, 1])
+  for id, edit rack in cluster.racks { rack.has_failed = failed.has(id) }
+
+  names = cluster.racks.filter(rack => rack.has_failed).map(rack => rack.name)
+  with_tool(() => {
+    expect run_command("- --text --failed {names.join(",")}", input: input)
+      == CommandResult { stdout: Expected(cluster).report() }
+    expect run_command("- -f {names.join(" -f ")}", input: input)
+      == CommandResult { stdout: picture.svg_of(Plan(cluster)) }
+  })
+}
+
+test "--failed ignores spaces and repeats, but not case or an empty name" {
+  both = cluster_for(mirror, ["A , B", "A"])
+  expect both.racks.all(rack => rack.has_failed)
+  expect cluster_for(mirror, [each("a", "", "A,", "A B")]) fails :bad_option(_)
+}
+
+test "a wrong option exits with 2, and draws nothing" with scenarios {
+  with_tool(() => {
+    refused = run_command(each("in --fail-rack A", "in --failed", "--text"))
+    expect refused.exit_code == 2 and refused.stdout == "" and refused.stderr != ""
   })
 }
 

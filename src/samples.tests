@@ -46,3 +46,23 @@ pub fn each_cluster(random_count: Int) -> Cluster {
   if index < edge_cases.size { return cluster_of(edge_cases[index]) }
   random_cluster(u64(index - edge_cases.size))
 }
+
+// Writes a cluster out, with its failures and groups ahead of the racks that they refer to.
+pub fn description_of(cluster: Cluster) -> Text {
+  var text = ""
+  for rack in cluster.racks {
+    if rack.has_failed { text.add("failed: {rack.name}\n") }
+  }
+
+  for group in cluster.groups {
+    members = group.members.map(member => cluster.blocks[member].name)
+    text.add("group {group.name}: {members.join(", ")}\n")
+  }
+
+  for rack in cluster.racks { text.add("rack {rack.name}: # failed: {rack.name}\n") }
+  for block in cluster.blocks {
+    text.add("rack {cluster.racks[block.rack].name}: {block.name}\n")
+  }
+
+  text
+}
