@@ -78,8 +78,8 @@ fn statements_in(input: [u8]) -> List<Statement> {
   statements
 }
 
-fn cluster_from(statements: [Statement]) -> Cluster {
-  claim if succeeds { marks_the_failed_racks(result.racks, statements) }
+fn cluster_from(take statements: List<Statement>) -> Cluster {
+  claim if succeeds { marks_the_failed_racks(result.racks, old statements) }
 
   // Racks go first, since the other lines refer to them and to their blocks.
   var draft = Draft {}
