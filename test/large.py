@@ -12,7 +12,7 @@ def links(count):
     return "".join(f"group g{i}: b{i} b{i + 1}\n" for i in range(count))
 
 
-def check(shape, groups, outcome, totals, repairs):
+def check(shape, groups, outcome, totals, repairs, knots=0):
     with open("in", "w") as file:
         file.write(f"rack A: {BLOCKS}\nrack S: s\nfailed: A\n{groups}")
 
@@ -25,6 +25,8 @@ def check(shape, groups, outcome, totals, repairs):
     for sentence in (outcome, totals):
         assert sentence.encode() in text and sentence.encode() in svg, (shape, sentence)
     assert text.count(b", by group ") == svg.count(b"<circle") == repairs, shape
+    assert text.count(b"\nKnot ") == svg.count(b">Knot ") == knots, shape
+    assert svg.count(b'<rect class="stuck"') == 2 * (N - repairs) + 1, shape  # One is the legend's.
 
 
 check(
@@ -47,4 +49,13 @@ check(
     "0 rebuilt in 0 waves, 50,000 stuck",
     "0 blocks fetched, 0 across racks",
     0,
+    knots=1,
+)
+check(
+    "many small knots",
+    "".join(f"group g{i}: b{i} b{i + 1} s\n" for i in range(0, N, 2)),
+    "0 rebuilt in 0 waves, 50,000 stuck",
+    "0 blocks fetched, 0 across racks",
+    0,
+    knots=N // 2,
 )
