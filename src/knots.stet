@@ -37,6 +37,7 @@ fn bindings_of(cluster: Cluster, fates: [Fate]) -> List<Binding> {
 
   var bindings = List<Binding>()
   for id, group in cluster.groups {
+    // Each earlier group that has a stuck member has one binding.
     invariant are_the_bindings_up_to(id, bindings, cluster, fates)
 
     stuck = group.members.filter(member => fates[member] is :stuck)

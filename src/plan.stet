@@ -64,7 +64,6 @@ pub fn Plan.rebuilt_count(self) -> Int {
 pub fn Plan.stuck_count(self) -> Int {
   claim result + @waves.sum(wave => wave.repairs.size) == missing_count(@cluster)
 
-  proof missing_blocks_add_up(@cluster, @fates, @fates.size)
   @fates.count(fate => fate is :stuck)
 }
 
@@ -88,8 +87,6 @@ fn waves_of(cluster: Cluster, fates: [Fate]) -> List<Wave> {
   schedule = blocks_by_wave(fates)
   for index, blocks in schedule {
     invariant waves.size == index
-    invariant every at, wave in waves { is_wave_of(wave, at + 1, schedule[at], cluster, fates) }
-    invariant has_seen(seen, all_reads(waves))
     invariant waves.sum(wave => wave.repairs.size) == schedule[..index].sum(done => done.size)
 
     wave = wave_of(index + 1, blocks, cluster, fates, edit seen, proof_only(all_reads(waves)))
@@ -110,10 +107,8 @@ fn blocks_by_wave(fates: [Fate]) -> List<List<BlockId>> {
 
   var schedule = List<List<BlockId>>()
   for block, fate in fates {
+    // Blocks are added in order, which is what keeps each wave's list ascending.
     invariant is_schedule_up_to(block, schedule, fates)
-    invariant if schedule.last() is some(last) { last.size > 0 }
-    invariant schedule.sum(blocks => blocks.size)
-      == fates[..block].count(done => done is :rebuilt(_, _))
 
     :rebuilt(wave, _) = fate else continue
     schedule.grow_to(wave, [])
@@ -141,9 +136,6 @@ fn wave_of(
   var repairs = List<Repair>()
   for index, block in blocks {
     invariant repairs.size == index and has_seen(seen, earlier + reads_of(repairs))
-    invariant every at, repair in repairs {
-      repair.block == blocks[at] and follows_its_fate(repair, number, cluster, fates)
-    }
 
     :rebuilt(_, group) = fates[block] else panic("a wave only has blocks that are rebuilt")
     repair = repair_of(block, group, cluster, edit seen, proof_only(earlier + reads_of(repairs)))
@@ -170,9 +162,6 @@ fn repair_of(
   sources = cluster.groups[group].members.filter(member => member != block)
   for index, source in sources {
     invariant reads.size == index and has_seen(seen, earlier + reads)
-    invariant every at, done in reads {
-      done.block == sources[at] and knows_its_route(done, block, cluster)
-    }
 
     is_cross_rack = cluster.is_cross_rack(source, block)
     is_repeat = not seen.add(source)

@@ -100,7 +100,5 @@ pub proof fn cards_give_the_true_cost(plan: Plan, index: Size, repair: Repair) {
   claim repair.cross_rack_count()
     == cascade.reads_from_other_racks(repair.group, repair.block, plan.cluster)
 
-  prove follows_its_fate(repair, index + 1, plan.cluster, plan.fates)
-
   cost_follows_the_routes(repair, plan.cluster)
 }

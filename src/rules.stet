@@ -36,7 +36,7 @@ spec fn is_best_group(group: Int, block: Int, cluster: Cluster, fates: [Fate], w
   }
 }
 
-pub spec fn only_failed_racks_are_missing(cluster: Cluster, fates: [Fate]) -> Bool {
+spec fn only_failed_racks_are_missing(cluster: Cluster, fates: [Fate]) -> Bool {
   fates.size == cluster.blocks.size and every id, block in cluster.blocks {
     (fates[id] is not :survived) == cluster.racks[block.rack].has_failed
   }

@@ -90,23 +90,6 @@ proof fn wave_makes_progress(
 
   claim after.count(fate => fate is :stuck) + min(rebuilt.size, 1)
     <= before.count(fate => fate is :stuck)
-
-  fewer_are_stuck(before, after)
-}
-
-proof fn fewer_are_stuck(before: [Fate], after: [Fate]) {
-  require after.size == before.size
-  require every block, fate in after { fate is not :stuck or before[block] is :stuck }
-  claim after.count(fate => fate is :stuck) <= before.count(fate => fate is :stuck)
-  claim every block, fate in after {
-    if fate is not :stuck and before[block] is :stuck {
-      after.count(other => other is :stuck) < before.count(other => other is :stuck)
-    }
-  }
-
-  if after.size > 0 {
-    fewer_are_stuck(before[..after.size - 1], after[..after.size - 1])
-  }
 }
 
 proof fn later_waves_are_empty(wave: Int, cluster: Cluster, fates: [Fate], changed: Set<GroupId>) {

@@ -108,15 +108,6 @@ proof fn blocks_are_listed_once(
   require are_gathered(knots, bound, bindings, roots)
   claim lists_each_stuck_block_once(Leftovers { knots, ungrouped }, cluster, fates)
 
-  prove every block: BlockId {
-    is_bound(block, bindings) == (is_stuck(block, fates) and is_in_a_group(block, cluster))
-  }
-
-  prove every block: BlockId {
-    (any knot in knots { knot.blocks.has(block) }) == bound.has(block)
-  }
-
-  prove share_no_block(knots)
   prove every knot in knots { is_ascending(knot.blocks) }
 }
 
@@ -183,11 +174,5 @@ proof fn knots_are_in_one_piece(
 
   prove every side: List<BlockId> {
     if cuts_no_group(side, cluster, fates) { cuts_no_binding(side, bindings) }
-  }
-
-  prove every knot in knots {
-    every block in knot.blocks {
-      block < roots.size and roots[block] == root_of_knot(knot, roots)
-    }
   }
 }

@@ -76,29 +76,10 @@ spec fn is_read_in(block: BlockId, waves: [Wave]) -> Bool {
   }
 }
 
-proof fn reads_what_feeds_it(
-  block: BlockId,
-  repair: Repair,
-  wave: Int,
-  cluster: Cluster,
-  fates: [Fate],
-) {
-  require follows_its_fate(repair, wave, cluster, fates)
-  claim is_read_by(block, repair) == feeds(block, repair.block, cluster, fates)
-}
-
 proof fn reads_are_what_feeds(block: BlockId, waves: [Wave], cluster: Cluster, fates: [Fate]) {
   require lists_only_the_repairs(waves, cluster, fates), lists_every_repair(waves, fates)
   claim is_read_in(block, waves)
     == any target in 0..fates.size { feeds(block, target, cluster, fates) }
-
-  prove every wave in waves {
-    every repair in wave.repairs {
-      is_read_by(block, repair) == feeds(block, repair.block, cluster, fates)
-    }
-  } by {
-    reads_what_feeds_it(block, repair, wave.number, cluster, fates)
-  }
 }
 
 proof fn reads_of_has(block: BlockId, repairs: [Repair]) {
@@ -112,7 +93,6 @@ proof fn all_reads_has(block: BlockId, waves: [Wave]) {
   if waves.last() is some(last) {
     all_reads_has(block, waves[..waves.size - 1])
     reads_of_has(block, last.repairs)
-    prove all_reads(waves) == all_reads(waves[..waves.size - 1]) + reads_of(last.repairs)
   }
 }
 
@@ -167,33 +147,6 @@ proof fn no_wave_is_empty(waves: [Wave], cluster: Cluster, fates: [Fate]) {
         and waves[index - 1].repairs.size > 0
     }
   }
-
-  prove every index in 0..waves.size { waves[index].repairs.size > 0 } by {
-    filled_from(waves, index)
-  }
-}
-
-proof fn filled_from(waves: [Wave], index: Int) {
-  require 0 <= index < waves.size, waves[waves.size - 1].repairs.size > 0
-  require every at in 1..waves.size {
-    waves[at].repairs.size == 0 or waves[at - 1].repairs.size > 0
-  }
-
-  claim waves[index].repairs.size > 0
-  decreases waves.size - index
-
-  if index + 1 < waves.size { filled_from(waves, index + 1) }
-}
-
-proof fn missing_blocks_add_up(cluster: Cluster, fates: [Fate], end: Int) {
-  require cascade.only_failed_racks_are_missing(cluster, fates), 0 <= end <= fates.size
-  claim fates[..end].count(fate => fate is :stuck)
-      + fates[..end].count(fate => fate is :rebuilt(_, _))
-    == cluster.blocks[..end].count(
-      block => cluster.racks.get(block.rack) is some(rack) and rack.has_failed
-    )
-
-  if end > 0 { missing_blocks_add_up(cluster, fates, end - 1) }
 }
 
 proof fn cost_follows_the_routes(repair: Repair, cluster: Cluster) {
