@@ -17,10 +17,15 @@
 3. No block is left waiting, or called stuck, when one of its groups could rebuild it.
 4. Of the groups that could rebuild a block in its wave, none needs fewer reads from other racks
    than the one that is used.
-5. Read totals count each fetched block once.
+5. Read totals count each fetched block once, and the waves' new fetches add up to the total.
 6. The picture shows every repair beside the blocks that it reads, and every stuck block with the
    groups that bind it. Nothing in it is hidden behind something else.
 7. Blocks that are left over are called stuck under this method, and never lost.
+8. Each stuck block is in exactly one knot, with every group that binds it, or is listed as in no
+   group. A knot is all the stuck blocks that are joined by shared groups, and no others.
+9. The failed racks are exactly those that `--failed` names, or without it, those that the file does.
+10. The text and the picture say what the plan does, in every name, number and wire.
+11. Every cluster that is accepted gets a plan.
 
 ## Other rules that a user would notice
 - Between groups with equally few cross-rack reads, the one with the fewest blocks not yet fetched
@@ -29,8 +34,8 @@
 - A rebuilt block that a later repair reads counts as fetched, as a survivor does.
 - A block that is fetched into several racks still counts once in the cross-rack total. The number
   on a card is that repair's own, so the cards can add up to more than the total.
-- A knot is all the stuck blocks that are joined by shared groups. A missing block that is in no
-  group is stuck too, and is listed apart from the knots.
+- A missing block that is in no group is stuck too. Knots are numbered in the order of their first
+  blocks in the input.
 - Names are case-sensitive, and are separated by spaces, tabs or commas. A `#` begins a comment only
   at the start of a word. Only a block's name may have a colon, and not at its end.
 - These are refused: a block that is placed twice, a member that is in no rack or is listed twice, a

@@ -37,19 +37,41 @@ A block is rebuilt in its own rack, so a read from any other rack is a cross-rac
 has this and the other choices that the spec left open.
 
 ## What's proved, and what's tested
-These are proved of every cluster for which the planner returns (src/rules.stet, src/plan.stet):
-- Exactly the blocks of the failed racks are missing, and each is either rebuilt once or stuck.
-- A block is rebuilt from a group only if it's that group's one missing member as its wave begins.
-- No block misses a wave in which some group could rebuild it, and no other order of repairs from
-  one group at a time could reach a block that is called stuck.
-- No group that could rebuild a block in its wave has fewer cross-rack reads than the one chosen.
-- The two read totals count exactly the blocks that some repair reads, and those that some repair
-  in another rack reads, each of them once.
+These are proved:
+- **Failures** (src/description.stet, src/main.stet). The racks marked as failed are exactly those
+  on the file's `failed:` lines, or those that `--failed` names, which changes nothing else. A name
+  that is no rack's is refused. What goes to be written is the text or picture of that cluster's plan.
+- **Finishing** (src/plan.stet). Making a plan always ends, and never crashes unless memory runs
+  out, for any cluster of up to 2^32 blocks.
+- **Repairs** (src/rules.stet). Exactly the blocks of the failed racks are missing, and each is
+  either rebuilt once or stuck.
+  - A block is rebuilt from a group only if it's that group's one missing member as its wave begins.
+  - No block misses a wave in which some group could rebuild it, and no other order of repairs from
+    one group at a time could reach a block that is called stuck.
+  - No group that could rebuild a block in its wave has fewer cross-rack reads than the one chosen.
+- **Waves** (src/plan_rules.stet). The waves that the text and the picture are given list each of
+  those repairs once, in its own wave, and no wave is empty. A repair reads just the other members
+  of its group, each of which survived or was rebuilt in an earlier wave, and its cross-rack reads
+  are marked and counted rightly. The rebuilt and stuck counts add up to the missing blocks.
+- **Totals** (src/plan_rules.stet). The two read totals count exactly the blocks that some repair
+  reads, and those that some repair in another rack reads, each of them once. Only a block's first
+  read is a new fetch, and the waves' new fetches add up to the first total.
+- **Knots** (src/knot_rules.stet). Each stuck block is in exactly one knot, or is listed as in no
+  group if it has none, and no other block is. A knot has every group of its blocks once, with that
+  group's stuck members, which are all in the knot. No knot could be split without cutting a group.
 
-The rest is only tested: reading the input and the options, breaking ties, listing each wave's
-repairs and reads, separating the knots, and all of the text and the picture. So is the planner's
-finishing without a crash. The tests compare it with a slow model, follow its plans on real block
-contents, check that nothing in the picture is hidden or miswired, and run 50,000 blocks.
+The proofs begin with the input's lines already split into words, and end at the plan. They rely on
+the claims of Stet's own libraries. The rest is only tested:
+- **Reading:** splitting lines and `--failed` into names, putting blocks in their racks and groups,
+  accepting valid input, and the other refusals. Random clusters are written out and read back.
+- **Breaking ties** between equally cheap groups, which is compared with a slow model.
+- **Showing the plan.** Every line of the text, and every word, kind of chip and wire of the picture,
+  is compared with src/expected.tests on some 200 clusters. Other tests check that nothing is hidden,
+  that the SVG holds the shapes that were laid out, and that stuck blocks are never called lost.
+  They estimate the width of text, and no test opens the picture in a browser.
+- **Files and exit codes,** and that reading and drawing end without a crash. test/large.py runs
+  four shapes of 50,000 blocks.
 
-There is no limit on size. A million blocks took about 5 s and 0.7 GB of memory as text, and 13 s and
-3 GB as SVG, but the picture is only comfortable to read up to some hundreds of missing blocks.
+Memory is the only practical limit on size. A million blocks took about 5 s and 0.7 GB as text, and
+13 s and 3 GB as SVG, but the picture is only comfortable to read up to some hundreds of missing
+blocks.
