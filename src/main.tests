@@ -95,6 +95,14 @@ test "--out may not name FILE, and a run that fails saves nothing" with scenario
   })
 }
 
+test "--out may not name the file that standard input came from" with scenarios {
+  with_tool(() => {
+    expect run_command("- -o in", input: mirror)
+      == CommandResult { exit_code: 2, stderr: "repair-cascade: --out would overwrite the input\n" }
+    expect read_file("in") == mirror
+  })
+}
+
 const example: [u8] = embed "../examples/two-racks.txt"
 const example_picture: [u8] = embed "../examples/two-racks.svg"
 
