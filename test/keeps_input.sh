@@ -1,0 +1,39 @@
+#!/bin/bash
+# However the description reaches $PROGRAM, and whatever --out calls its file, that file is kept.
+# Any other file is replaced. This runs in an empty folder.
+set -u
+
+by_name() { "$PROGRAM" in "$@"; }
+by_link() { "$PROGRAM" soft "$@"; }
+by_device() { "$PROGRAM" /dev/stdin "$@" < in; }
+by_redirect() { "$PROGRAM" - "$@" < in; }
+by_two_way_redirect() { "$PROGRAM" - "$@" <> in; }
+by_pipe() { cat in | "$PROGRAM" - "$@"; }
+by_substitution() { "$PROGRAM" <(cat in) "$@"; }
+
+printf 'rack A: a\nrack B: b\ngroup g: a b\nfailed: A\n' > original
+"$PROGRAM" original > picture || exit 1
+
+status=0
+complain() { echo "$1"; status=1; }
+
+for route in by_{name,link,device,redirect,two_way_redirect,pipe,substitution}; do
+  for out in in ./in soft hard; do
+    rm -f in soft hard
+    cp original in && ln -s in soft && ln in hard
+    $route -o "$out" 2> err
+    [ $? = 2 ] && grep -q 'would overwrite the input' err && cmp -s "$out" original ||
+      complain "$route -o $out: the description wasn't kept"
+  done
+
+  # This file has the size of the description, and differs in one letter.
+  rm in && cp original in && sed 's/failed: A/failed: B/' original > other
+  $route -o other && cmp -s other picture || complain "$route: another file wasn't replaced"
+  $route -o /dev/stdout | cmp -s - picture || complain "$route: a pipe wasn't written"
+done
+
+# An empty input has nothing to lose, so it can be planned into an empty file, as from mktemp.
+: > empty
+: | "$PROGRAM" - -o empty && [ -s empty ] || complain "an empty file wasn't replaced"
+
+exit $status
