@@ -43,4 +43,5 @@
   a name with a character that can't be printed.
 - An input with no failed rack, or with nothing in it, isn't a mistake. The plan says that no rack
   has failed.
-- `--out` replaces its file all at once, and refuses to name the same file as FILE.
+- `--out` replaces its file all at once. It refuses FILE itself, and any file that holds exactly the
+  input, which may have come from there through a pipe.

@@ -25,7 +25,7 @@ type Failure = bad_description(Text) | bad_option(Text) | read_failed(Text) | wr
 
 fn run(options: Options) {
   // What is written is the text or the picture of the plan for this input and these options.
-  claim before write_output(_, written) {
+  claim before write_output(_, _, written) {
     any read_input(_) returned input {
       cluster_for(input, options.failed) returns cluster
         and written
@@ -37,9 +37,10 @@ fn run(options: Options) {
     }
   }
 
-  plan = Plan(cluster_for(read_input(options.file), options.failed))
+  described = read_input(options.file)
+  plan = Plan(cluster_for(described, options.failed))
   output = if options.text { report.text_of(plan) } else { picture.svg_of(plan) }
-  write_output(options, output) catch io.Error(e) { fail Failure.write_failed("{e}") }
+  write_output(options, described, output) catch io.Error(e) { fail Failure.write_failed("{e}") }
 }
 
 fn read_input(file: cli.FileOrDash) -> List<u8> {
@@ -79,13 +80,21 @@ fn rack_names(lists: [Text]) -> List<Text> {
   lists.flat_map(list => list.split(',').map(name => copy name.trim()))
 }
 
-fn write_output(options: Options, output: Str) {
+fn write_output(options: Options, input: [u8], output: Str) {
   out = options.out?.path()
-  if out is some(target) and options.file.path() is some(input) and io.is_same_file(target, input) {
+  if out is some(target) and is_the_input(target, options.file, input) {
     fail Failure.bad_option("--out would overwrite the input")
   }
 
   io.save_or_print(out, add => add(output))
+}
+
+fn is_the_input(target: Path, file: cli.FileOrDash, input: [u8]) -> Bool {
+  if file.path() is some(source) and io.is_same_file(target, source) { return true }
+
+  // A pipe doesn't say which file fed it, so that file is known only by what it holds.
+  stat = io.stat(target) else return false
+  stat.kind is :file and stat.size > 0 and stat.size == input.size and io.read(target) == input
 }
 
 fn report_error(exit_code: u8, message: Str) -> u8 {
