@@ -71,6 +71,11 @@ test "--failed ignores spaces and repeats, but not case or an empty name" {
   expect cluster_for(mirror, [each("a", "", "A,", "A B")]) fails :bad_option(_)
 }
 
+test "a no-break space after a rack's name doesn't hide its blocks from a failure" {
+  pasted = "rack A: a\nrack A\u{a0}: c\nrack B: b\ngroup g: a b c\nfailed: A\n"
+  expect cluster_for(pasted, []) fails :bad_description(_)
+}
+
 test "a wrong option exits with 2, and draws nothing" with scenarios {
   with_tool(() => {
     refused = run_command(each("in --fail-rack A", "in --failed", "--text"))
