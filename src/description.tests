@@ -1,4 +1,5 @@
 import tasks
+import unicode
 import ./samples { description_of, each_cluster }
 
 const sample = "rack A: a1 a2\nrack B: b1\ngroup g: a1 b1\nfailed: A\n"
@@ -85,6 +86,38 @@ test "a line of any other shape is refused" {
 test "a name that would damage a terminal or an SVG file is refused" {
   name = each("\u{0}", "\u{1b}[0m", "a\u{c}b", "\u{202e}", "\u{fffe}", "\u{ffff}")
   expect complaint_about("rack C: {name}") == "a name has a character that can't be printed"
+}
+
+fn chars_with(property: Str) -> List<Char> {
+  ranges = unicode.property_ranges(property) else panic("Unicode has no {property}")
+  var chars = List<Char>()
+  for range in ranges.chunks(2) {
+    for code in range[0]..=range[1] { chars.push(Char(u32(code))) }
+  }
+
+  chars
+}
+
+// Returns the number of blocks that a failure spares, or none if the text is refused.
+fn survivor_count(text: Str) -> Int? {
+  cluster = parse(text) catch _ { return none }
+  cluster.blocks.count(block => not cluster.racks[block.rack].has_failed)
+}
+
+test "no character that can't be seen hides a block from its rack's failure" {
+  (before, after) = each(("", "AB"), ("A", "B"), ("AB", ""))
+  for c in chars_with("White_Space") + chars_with("Default_Ignorable_Code_Point") {
+    text = "rack AB: a\nrack {before}{c}{after}: b\nfailed: AB"
+    expect survivor_count(text) is none | some(0)
+  }
+}
+
+test "a letter is the same letter however Unicode spells it" {
+  for c in chars_with("Letter") {
+    (whole, parts) = ("{c}", unicode.nfd("{c}"))
+    if whole == parts { continue }
+    expect survivor_count("rack {whole}: a\nrack {parts}: b\nfailed: {whole}") == 0
+  }
 }
 
 test "damaged input is read or refused, with no panic or hang" (position: u16, new_byte: u8?) {

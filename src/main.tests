@@ -71,6 +71,11 @@ test "--failed ignores spaces and repeats, but not case or an empty name" {
   expect cluster_for(mirror, [each("a", "", "A,", "A B")]) fails :bad_option(_)
 }
 
+test "--failed finds a rack however its accent is spelled" {
+  spellings = ["\u{e9}", "e\u{301}"]
+  expect cluster_for("rack {spellings[each(0, 1)]}:", [spellings[each(0, 1)]]).racks[0].has_failed
+}
+
 test "a no-break space after a rack's name doesn't hide its blocks from a failure" {
   pasted = "rack A: a\nrack A\u{a0}: c\nrack B: b\ngroup g: a b c\nfailed: A\n"
   expect cluster_for(pasted, []) fails :bad_description(_)
