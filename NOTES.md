@@ -40,7 +40,9 @@
   at the start of a word. Only a block's name may have a colon, and not at its end.
 - These are refused: a block that is placed twice, a member that is in no rack or is listed twice, a
   group with fewer than two members, two groups with one name, a failed rack that doesn't exist, and
-  a name with a character that can't be printed.
+  a name with a character that can't be printed or seen, such as a no-break space or a zero-width
+  joiner.
+- An accented letter is the same whether it's written as one character or two.
 - An input with no failed rack, or with nothing in it, isn't a mistake. The plan says that no rack
   has failed.
 - `--out` replaces its file all at once. It refuses FILE itself, and any file that holds exactly the

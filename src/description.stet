@@ -3,11 +3,13 @@
 //     rack A: a1 a2      # the blocks that a rack holds
 //     group g: a1 b1 c1  # a parity group
 //     failed: A          # the racks that failed
+import unicode
 import ./cluster { Block, BlockId, Cluster, Group, Rack, RackId }
 
 pub type Problem =
   | not_utf8
   | unprintable
+  | invisible(Char)
   | bad_line
   | block_placed_twice(block: Text, rack: Text)
   | group_named_twice(Text)
@@ -22,6 +24,7 @@ pub fn Problem.message(self) -> Text {
   match self {
     :not_utf8 => "the text isn't UTF-8"
     :unprintable => "a name has a character that can't be printed"
+    :invisible(c) => "a name has U+{Int(c).hex(4).upper_ascii()}, which can't be seen"
     :bad_line => "expected `rack NAME: BLOCKS`, `group NAME: BLOCKS` or `failed: RACKS`"
     :block_placed_twice(block, rack) => "block {block} is already in rack {rack}"
     :group_named_twice(group) => "there is already a group {group}"
@@ -124,14 +127,17 @@ fn without_comment(line: [u8]) -> [u8] {
   line
 }
 
+// Two names that differ only in a way that can't be seen would split one rack into two, of which
+// only one fails. So an invisible character is refused, and an accent is given one spelling.
 fn names_in(text: Str) -> List<Text> {
   var names = List<Text>()
   for name in text.split_in(separators) {
     for c in name.chars {
       if is_unprintable(c) { fail Problem.unprintable }
+      if c.is_space() or unicode.is_default_ignorable(c) { fail Problem.invisible(c) }
     }
 
-    if not name.is_empty() { names.push(name) }
+    if not name.is_empty() { names.push(unicode.nfc(name)) }
   }
 
   names

@@ -2,6 +2,7 @@
 import cli
 import io
 import system
+import unicode
 import ./cluster { Cluster, is_with_failed }
 import ./description
 import ./picture
@@ -76,8 +77,9 @@ fn cluster_for(input: [u8], failed: [Text]) -> Cluster {
   cluster
 }
 
+// Accents are spelled as they are in a cluster that has been read.
 fn rack_names(lists: [Text]) -> List<Text> {
-  lists.flat_map(list => list.split(',').map(name => copy name.trim()))
+  lists.flat_map(list => list.split(',').map(name => unicode.nfc(name.trim())))
 }
 
 fn write_output(options: Options, input: [u8], output: Str) {
