@@ -121,6 +121,11 @@ test "a letter is the same letter however Unicode spells it" {
   }
 }
 
+test "a file whose lines end in CR alone isn't read as one long comment" {
+  text = "# hall 2\n{sample}".replace("\n", "\r")
+  expect parse(text) fails Mistake { line_number: 1, .. }
+}
+
 test "damaged input is read or refused, with no panic or hang" (position: u16, new_byte: u8?) {
   var input = copy sample.bytes
   index = Int(position) % input.size
