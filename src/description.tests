@@ -126,6 +126,27 @@ test "a file whose lines end in CR alone isn't read as one long comment" {
   expect parse(text) fails Mistake { line_number: 1, .. }
 }
 
+// These are all the line breaks that Unicode has, and an editor may show any of them as one.
+const line_breaks = ["\n", "\r\n", "\r", "\u{b}", "\u{c}", "\u{85}", "\u{2028}", "\u{2029}"]
+
+test "no line is lost or joined to the one before it, whatever ends that one" {
+  lines = ["# hall 2", "rack A:a1", "rack A:a2", "rack B: b1 # new", "group g:a1 b1", "failed:A"]
+  odd_line = each(0..lines.size)
+  ending = line_breaks[each(0..line_breaks.size)]
+
+  var text = ""
+  for index, line in lines {
+    text.add("{line}{if index == odd_line { ending } else { "\n" }}")
+  }
+
+  cluster = parse(text) catch mistake {
+    expect mistake.line_number == odd_line + 1 and not ending.ends_with("\n")
+    return
+  }
+
+  expect cluster == parse(sample)
+}
+
 test "damaged input is read or refused, with no panic or hang" (position: u16, new_byte: u8?) {
   var input = copy sample.bytes
   index = Int(position) % input.size
