@@ -36,6 +36,7 @@
   on a card is that repair's own, so the cards can add up to more than the total.
 - A missing block that is in no group is stuck too. Knots are numbered in the order of their first
   blocks in the input.
+- Lines end with LF or CR LF. Any other line break inside a line is refused, even in a comment.
 - Names are case-sensitive, and are separated by spaces, tabs or commas. A `#` begins a comment only
   at the start of a word. Only a block's name may have a colon, and not at its end.
 - These are refused: a block that is placed twice, a member that is in no rack or is listed twice, a

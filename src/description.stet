@@ -8,6 +8,7 @@ import ./cluster { Block, BlockId, Cluster, Group, Rack, RackId }
 
 pub type Problem =
   | not_utf8
+  | odd_line_break
   | unprintable
   | invisible(Char)
   | bad_line
@@ -23,6 +24,7 @@ pub data Mistake { line_number: Int, problem: Problem }
 pub fn Problem.message(self) -> Text {
   match self {
     :not_utf8 => "the text isn't UTF-8"
+    :odd_line_break => "lines have to end with LF or CR LF"
     :unprintable => "a name has a character that can't be printed"
     :invisible(c) => "a name has U+{Int(c).hex(4).upper_ascii()}, which can't be seen"
     :bad_line => "expected `rack NAME: BLOCKS`, `group NAME: BLOCKS` or `failed: RACKS`"
@@ -40,8 +42,11 @@ type Subject = rack(Text) | group(Text) | failed
 // A line, with the names that follow its colon.
 type Statement { line_number: Int, subject: Subject, names: List<Text> }
 
-const separators = ascii_set(" \t\r,")
+const separators = ascii_set(" \t,")
 const byte_order_mark = "\u{feff}"
+
+// An editor may begin a new line at one of these, so a comment mustn't hide what follows it.
+const odd_line_breaks = ["\r", "\u{b}", "\u{c}", "\u{85}", "\u{2028}", "\u{2029}"]
 
 pub fn parse(input: [u8]) -> Cluster {
   claim if succeeds { marks_the_failed_racks(result.racks, statements_in(input)) }
@@ -71,7 +76,7 @@ fn statements_in(input: [u8]) -> List<Statement> {
   var statements = List<Statement>(), line_number = 0
   for line in (input.strip_prefix(byte_order_mark) else input).split('\n') {
     line_number += 1
-    statement = parse_line(line, line_number) catch problem {
+    statement = parse_line(line.trim(), line_number) catch problem {
       fail Mistake { line_number, problem }
     }
 
@@ -100,7 +105,11 @@ fn cluster_from(take statements: List<Statement>) -> Cluster {
 
 // Returns none if the line is blank or is only a comment.
 fn parse_line(line: [u8], line_number: Int) -> Statement? {
-  text = without_comment(line).utf8() else fail Problem.not_utf8
+  words = without_comment(line)
+  comment = line[words.size..]
+  if odd_line_breaks.any(mark => comment.contains(mark)) { fail Problem.odd_line_break }
+
+  text = words.utf8() else fail Problem.not_utf8
   if text.is_blank() { return none }
 
   (head, some(tail)) = text.cut(':') else fail Problem.bad_line

@@ -68,6 +68,7 @@ test "each mistake is reported with its line" {
   expect complaint_about("failed: C") == "there is no rack C"
   expect complaint_about("failed: B C") == "there is no rack C"
   expect complaint_about("rack C: c1\u{a0}c2") == "a name has U+00A0, which can't be seen"
+  expect complaint_about("# new\rrack C: c1") == "lines have to end with LF or CR LF"
   expect complaint_about([0xff]) == "the text isn't UTF-8"
 }
 
