@@ -48,6 +48,10 @@ test "a block's name may have a # or a colon inside it" {
   expect parse("rack A: disk#3 osd:7 é").blocks.map(block => block.name) == ["disk#3", "osd:7", "é"]
 }
 
+test "a comment straight after the colon isn't read as blocks" {
+  expect parse("rack A:# spare for now").blocks.is_empty()
+}
+
 // Returns what the user is told if `line` follows the sample.
 fn complaint_about(line: [u8]) -> Text {
   _ = parse(concat([sample, line])) catch mistake {
