@@ -46,10 +46,18 @@ test "a failure names a rack exactly, and not one with a similar name" {
 
 test "a block's name may have a # or a colon inside it" {
   expect parse("rack A: disk#3 osd:7 é").blocks.map(block => block.name) == ["disk#3", "osd:7", "é"]
+  expect parse("rack A#1:osd:#7").blocks.map(block => block.name) == ["osd:#7"]
 }
 
 test "a comment straight after the colon isn't read as blocks" {
   expect parse("rack A:# spare for now").blocks.is_empty()
+}
+
+test "a comment changes nothing, wherever a word could begin" {
+  line =
+    each("", "rack C:", "rack C :", "rack C: osd:7 ", "group h:a2,b1,", "failed:", "failed:B\t")
+  comment = each("#", "#B", "# old: c1", "#failed:B", "## a1 # a2")
+  expect parse(sample + line + comment) == parse(sample + line)
 }
 
 // Returns what the user is told if `line` follows the sample.
