@@ -38,7 +38,8 @@
   blocks in the input.
 - Lines end with LF or CR LF. Any other line break inside a line is refused, even in a comment.
 - Names are case-sensitive, and are separated by spaces, tabs or commas. A `#` begins a comment only
-  at the start of a word. Only a block's name may have a colon, and not at its end.
+  at the start of a word, which includes just after the line's first colon. Only a block's name may
+  have a colon, and not at its end.
 - These are refused: a block that is placed twice, a member that is in no rack or is listed twice, a
   group with fewer than two members, two groups with one name, a failed rack that doesn't exist, and
   a name with a character that can't be printed or seen, such as a no-break space or a zero-width

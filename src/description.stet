@@ -127,10 +127,13 @@ fn parse_line(line: [u8], line_number: Int) -> Statement? {
   Statement { line_number, subject, names }
 }
 
-// A # inside a word, as in disk#3, is part of the name.
+// A # inside a word, as in disk#3 or osd:#7, is part of the name. Only the first colon ends a word.
 fn without_comment(line: [u8]) -> [u8] {
+  colon = line.find(':')
   for at, byte in line {
-    if byte == '#' and (at == 0 or separators.has(line[at - 1])) { return line[..at] }
+    if byte == '#' and (at == 0 or colon == at - 1 or separators.has(line[at - 1])) {
+      return line[..at]
+    }
   }
 
   line
