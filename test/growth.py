@@ -1,0 +1,49 @@
+#!/usr/bin/env python3
+# Checks that $PROGRAM's time follows the size of its input, and not its shape. Each case is compared
+# with a plain chain of as many blocks, by processor time, so a slow or busy machine doesn't matter.
+import os
+import resource
+import subprocess
+import sys
+
+N = 200_000
+MAX_RATIO = 15
+BLOCKS = [f"b{i}" for i in range(N)]
+CHAIN = f"rack A: {' '.join(BLOCKS)}\nrack S: s\nfailed: A\ngroup first: s b0\n" + "".join(
+    f"group g{i}: b{i} b{i + 1}\n" for i in range(N - 1)
+)
+CHAIN_OUTCOME = "200,000 rebuilt in 200,000 waves"
+RACKS = "".join(f"rack r{i}: b{i}\n" for i in range(N))
+
+
+def seconds_for(text, outcome, options=()):
+    with open("in", "w") as file:
+        file.write(text)
+
+    before = resource.getrusage(resource.RUSAGE_CHILDREN)
+    command = [os.environ["PROGRAM"], "in", "--text", *options]
+    output = subprocess.run(command, stdout=subprocess.PIPE, check=True, timeout=120).stdout
+    after = resource.getrusage(resource.RUSAGE_CHILDREN)
+    assert outcome.encode() in output, outcome
+    return after.ru_utime + after.ru_stime - before.ru_utime - before.ru_stime
+
+
+def group(name, members):
+    return f"group {name}: {' '.join(members)}\n"
+
+
+def failed_options(ids):
+    lists = [",".join(f"r{i}" for i in ids[at : at + 1000]) for at in range(0, len(ids), 1000)]
+    return [f"--failed={names}" for names in lists]
+
+
+CASES = {
+    "a chain, all of it in one more group": (CHAIN + group("all", BLOCKS), CHAIN_OUTCOME),
+    "--failed names many racks": (RACKS, "20,000 stuck", failed_options(range(N - 20_000, N))),
+}
+
+plain = seconds_for(CHAIN, CHAIN_OUTCOME)
+ratios = {shape: seconds_for(*case) / plain for shape, case in CASES.items()}
+for shape, ratio in ratios.items():
+    print(f"{shape}: {ratio:.1f} times as long as a plain chain")
+sys.exit(max(ratios.values()) > MAX_RATIO)
