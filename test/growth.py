@@ -37,10 +37,34 @@ def failed_options(ids):
     return [f"--failed={names}" for names in lists]
 
 
-CASES = {
-    "a chain, all of it in one more group": (CHAIN + group("all", BLOCKS), CHAIN_OUTCOME),
-    "--failed names many racks": (RACKS, "20,000 stuck", failed_options(range(N - 20_000, N))),
+# The chain rebuilds the blocks in order, so these put the last ones that are missing at either end
+# of a group, at both, and in its middle.
+ORDERS = {
+    "forward": BLOCKS,
+    "backward": BLOCKS[::-1],
+    "inside out": BLOCKS[::-2] + BLOCKS[::2],
+    "outside in": BLOCKS[::2] + BLOCKS[::-2],
 }
+
+CASES = {
+    "--failed names many racks": (RACKS, "20,000 stuck", failed_options(range(N - 20_000, N))),
+    "--failed repeats a rack": (RACKS, " 1 stuck", failed_options([N - 1] * 20_000)),
+    "the file names every rack": (
+        RACKS + "".join(f"failed: r{i}\n" for i in range(N)),
+        "200,000 stuck",
+    ),
+    "one block in many groups": (
+        CHAIN + "".join(group(f"h{block}", [BLOCKS[-1], block]) for block in BLOCKS[:-1]),
+        "200,000 rebuilt",
+    ),
+}
+
+for order, members in ORDERS.items():
+    CASES[f"a wide group, {order}"] = (CHAIN + group("all", members), CHAIN_OUTCOME)
+    CASES[f"a wide group that stays stuck, {order}"] = (
+        CHAIN + "rack A: x y\n" + group("all", ["x", *members, "y"]),
+        CHAIN_OUTCOME + ", 2 stuck",
+    )
 
 plain = seconds_for(CHAIN, CHAIN_OUTCOME)
 ratios = {shape: seconds_for(*case) / plain for shape, case in CASES.items()}
