@@ -62,9 +62,11 @@ pub fn Cluster.set_failed(edit self, names: [Text]) {
 
   claim if succeeds { is_with_failed(self, old self, names) } else { self == old self }
 
+  known = Set.of(@racks.map(rack => rack.name))
   for name in names {
-    if not @racks.any(rack => rack.name == name) { fail UnknownRack { name } }
+    if not known.has(name) { fail UnknownRack { name } }
   }
 
-  for edit rack in @racks { rack.has_failed = names.has(rack.name) }
+  failed = Set.of(names)
+  for edit rack in @racks { rack.has_failed = failed.has(rack.name) }
 }
