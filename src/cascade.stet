@@ -37,6 +37,7 @@ pub fn fates_of(cluster: Cluster) -> List<Fate> {
   var changed = Set<GroupId>()
   for group in 0..cluster.groups.size { changed.add(group) }
 
+  var margins = List.filled(cluster.groups.size, Margins {})
   var fetched = Set<BlockId>(), wave = 1
   while not changed.is_empty() {
     invariant is_ready_for(wave, cluster, fates, changed)
@@ -45,7 +46,7 @@ pub fn fates_of(cluster: Cluster) -> List<Fate> {
     decreases waves_left(fates, changed)
 
     spec before = fates
-    rebuilt = run_wave(wave, cluster, changed, edit fates, edit fetched)
+    rebuilt = run_wave(wave, cluster, changed, edit fates, edit fetched, edit margins)
     next = groups_holding(rebuilt, groups_of)
     proof wave_keeps_the_rules(wave, cluster, before, changed, fates, next)
     proof wave_makes_progress(wave, cluster, before, fates, rebuilt)
@@ -65,8 +66,9 @@ fn run_wave(
   groups: Set<GroupId>,
   edit fates: List<Fate>,
   edit fetched: Set<BlockId>,
+  edit margins: [Margins],
 ) -> List<BlockId> {
-  proved require fates.size == cluster.blocks.size
+  proved require fates.size == cluster.blocks.size and margins.size == cluster.groups.size
   proved require has_every_usable_group(groups, cluster, fates, wave)
   proved require every group in groups { group < cluster.groups.size }
   claim never panics
@@ -76,7 +78,7 @@ fn run_wave(
     block < fates.size and is_best_repair(fates[block], block, cluster, old fates, wave)
   }
 
-  offers = offers_in(wave, cluster, fates, groups)
+  offers = offers_in(wave, cluster, fates, groups, edit margins)
   blocks = offers.keys().sorted()
   for at, block in blocks {
     invariant every other in 0..fates.size {
@@ -121,8 +123,9 @@ fn offers_in(
   cluster: Cluster,
   fates: [Fate],
   groups: Set<GroupId>,
+  edit margins: [Margins],
 ) -> Map<BlockId, List<GroupId>> {
-  proved require fates.size == cluster.blocks.size
+  proved require fates.size == cluster.blocks.size and margins.size == cluster.groups.size
   proved require every group in groups { group < cluster.groups.size }
   claim never panics
   claim every block, offered in result { block < fates.size and offered.size > 0 }
@@ -140,12 +143,32 @@ fn offers_in(
 
   var offers = Map<BlockId, List<GroupId>>()
   for group in groups {
-    if only_missing(cluster.groups[group].members, fates, wave) is some(block) {
+    members = cluster.groups[group].members
+    if margins[group].find_two_missing(members, fates, wave) { continue }
+    if only_missing(members, fates, wave) is some(block) {
       offers.get_or_insert(block, []).push(group)
     }
   }
 
   offers
+}
+
+// How many members at each end of a group have been found readable. They stay readable, so a wide
+// group that is looked at in many waves needn't be searched from its ends each time.
+type Margins { front: Size = 0, back: Size = 0 }
+
+// Widens the margins until each meets a missing member, and returns true if those two differ.
+fn Margins.find_two_missing(edit self, members: [BlockId], fates: [Fate], wave: Int) -> Bool {
+  proved require every member in members { member < fates.size }
+  claim never panics
+  claim if result {
+    every block in members { not is_only_missing(block, members, fates, wave) }
+  }
+
+  last = members.size - 1
+  while @front <= last and fates[members[@front]].is_readable_in(wave) { @front += 1 }
+  while @back <= last and fates[members[last - @back]].is_readable_in(wave) { @back += 1 }
+  @front <= last and @back <= last and members[@front] != members[last - @back]
 }
 
 // Returns none unless exactly one of the members is missing when the wave begins.
