@@ -6,9 +6,16 @@
   that was rebuilt earlier in the same rack is a local read.
 - **Is a block that was already fetched free when groups are compared?** Here it isn't. A group's
   cost is the number of its members in other racks, and earlier fetches only break ties. So the
-  totals aren't always the smallest possible.
+  totals aren't always the smallest possible. If `a` is rebuilt from `s t u`, and `b` could be from
+  `s t u` or `v w`, the plan fetches five blocks where three would do.
 - **Should a repair wait for a cheaper group?** Here it doesn't. A block is rebuilt in the first
-  wave that can rebuild it.
+  wave that can rebuild it, even by four cross-rack reads where the next wave would need none.
+- **Should an empty input be refused?** Here it isn't. So if the command that feeds a pipe dies,
+  the plan says that no rack has failed, and `--out` replaces the last plan with that.
+- **Should racks with similar names be refused?** Here they aren't. After `rack A: x`, a slip such as
+  `rack a: y`, or a Cyrillic А, makes a second rack. `failed: A` then leaves `y` as a survivor.
+- **Should `--out` refuse every file that is a description?** Here it only protects this run's input.
+  So `sed s/x/y/ f | repair-cascade - -o f` replaces `f` with the picture.
 
 ## Rules that must always hold
 1. A repair uses a group only when exactly one member is still missing. It never reads a block
@@ -25,7 +32,9 @@
    group. A knot is all the stuck blocks that are joined by shared groups, and no others.
 9. The failed racks are exactly those that `--failed` names, or without it, those that the file does.
 10. The text and the picture say what the plan does, in every name, number and wire.
-11. Every cluster that is accepted gets a plan.
+11. Every cluster that is accepted gets a plan, in time that grows about as its size does.
+12. A character that can't be seen never splits a rack in two, or hides a line.
+13. `--out` never replaces FILE, or a file that holds exactly the input.
 
 ## Other rules that a user would notice
 - Between groups with equally few cross-rack reads, the one with the fewest blocks not yet fetched
@@ -47,5 +56,4 @@
 - An accented letter is the same whether it's written as one character or two.
 - An input with no failed rack, or with nothing in it, isn't a mistake. The plan says that no rack
   has failed.
-- `--out` replaces its file all at once. It refuses FILE itself, and any file that holds exactly the
-  input, which may have come from there through a pipe.
+- `--out` replaces its file all at once.

@@ -49,6 +49,7 @@ These are proved:
   - No block misses a wave in which some group could rebuild it, and no other order of repairs from
     one group at a time could reach a block that is called stuck.
   - No group that could rebuild a block in its wave has fewer cross-rack reads than the one chosen.
+    That holds for each repair by itself, so the totals may not be the smallest possible.
 - **Waves** (src/plan_rules.stet). The waves that the text and the picture are given list each of
   those repairs once, in its own wave, and no wave is empty. A repair reads just the other members
   of its group, each of which survived or was rebuilt in an earlier wave, and its cross-rack reads
@@ -63,14 +64,17 @@ These are proved:
 The proofs begin with the input's lines already split into words, and end at the plan. They rely on
 the claims of Stet's own libraries. The rest is only tested:
 - **Reading:** splitting lines and `--failed` into names, putting blocks in their racks and groups,
-  accepting valid input, and the other refusals. Random clusters are written out and read back.
+  accepting valid input, and the other refusals. Random clusters are written out and read back, and
+  every invisible character and kind of line break is tried.
 - **Breaking ties** between equally cheap groups, which is compared with a slow model.
 - **Showing the plan.** Every line of the text, and every word, kind of chip and wire of the picture,
   is compared with src/expected.tests on some 200 clusters. Other tests check that nothing is hidden,
   that the SVG holds the shapes that were laid out, and that stuck blocks are never called lost.
   They estimate the width of text, and no test opens the picture in a browser.
 - **Files and exit codes,** and that reading and drawing end without a crash. test/large.py runs
-  four shapes of 50,000 blocks.
+  four shapes of 50,000 blocks, and test/keeps_input.sh checks that `--out` spares the input.
+- **Speed.** test/growth.py checks that no awkward shape of 200,000 blocks that it tries takes much
+  longer to plan than a plain one.
 
 Memory is the only practical limit on size. A million blocks took about 5 s and 0.7 GB as text, and
 13 s and 3 GB as SVG, but the picture is only comfortable to read up to some hundreds of missing
