@@ -36,6 +36,39 @@ test "a mistake in the description exits with 1, and an unreadable file with 2" 
   })
 }
 
+fn refusal(message: Str) -> CommandResult {
+  CommandResult { exit_code: 1, stderr: "repair-cascade: {message}\n" }
+}
+
+test "an input with no racks is refused, with or without --failed" with scenarios {
+  input = each("", "\u{feff}", " \r\n\n", "# rack A: a", "# exported inventory\n\nfailed:\n")
+  options = each("", "--text", "--text --failed A")
+  scenarios.run(main, autostart: false, files: [("cluster.txt", input)], () => {
+    expect run_command("- {options}", input: input) == refusal("the input has no racks")
+    expect run_command("cluster.txt {options}") == refusal("the input has no racks")
+  })
+}
+
+test "a mistake on a line is reported ahead of the lack of racks" with scenarios {
+  with_tool(() => {
+    expect run_command("- --text", input: "failed: A\n") == refusal("line 1: there is no rack A")
+    expect run_command("-", input: "\ngroup g: a b") == refusal("line 2: block a isn't in any rack")
+  })
+}
+
+test "a rack with no blocks and no failure is enough for a plan" with scenarios {
+  all_clear = """
+    No rack has failed
+    0 blocks missing: 0 rebuilt in 0 waves, 0 stuck under this method
+    0 blocks fetched, 0 across racks (each block counts once)
+
+    """
+
+  with_tool(() => {
+    expect run_command("- --text", input: "rack A:\n") == CommandResult { stdout: all_clear }
+  })
+}
+
 test "--failed replaces the failures in the file" with scenarios {
   with_tool(() => {
     expect run_command("in --text --failed B").stdout.contains("b in rack B, by group g")
