@@ -50,6 +50,7 @@ const odd_line_breaks = ["\r", "\u{b}", "\u{c}", "\u{85}", "\u{2028}", "\u{2029}
 
 pub fn parse(input: [u8]) -> Cluster {
   claim if succeeds { marks_the_failed_racks(result.racks, statements_in(input)) }
+  claim if succeeds { not result.racks.is_empty() }
 
   cluster_from(statements_in(input))
 }

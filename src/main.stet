@@ -24,6 +24,14 @@ Options is cli.Cli {
 // The ways that a run can fail. Each one holds the message for the user.
 type Failure = bad_description(Text) | bad_option(Text) | read_failed(Text) | write_failed(Text)
 
+// Nothing is printed or saved unless the input was accepted, and described at least one rack.
+claim before io.save_or_print(_, _) {
+  any cluster_for(_, _) returned cluster { not cluster.racks.is_empty() }
+}
+
+claim never uses files except [read_input, is_the_input, io.save_or_print]
+claim never uses Stdout except [cli.read, cli.report, io.save_or_print]
+
 fn run(options: Options) {
   // What is written is the text or the picture of the plan for this input and these options.
   claim before write_output(_, _, written) {
