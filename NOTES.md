@@ -10,8 +10,6 @@
   `s t u` or `v w`, the plan fetches five blocks where three would do.
 - **Should a repair wait for a cheaper group?** Here it doesn't. A block is rebuilt in the first
   wave that can rebuild it, even by four cross-rack reads where the next wave would need none.
-- **Should an empty input be refused?** Here it isn't. So if the command that feeds a pipe dies,
-  the plan says that no rack has failed, and `--out` replaces the last plan with that.
 - **Should racks with similar names be refused?** Here they aren't. After `rack A: x`, a slip such as
   `rack a: y`, or a Cyrillic А, makes a second rack. `failed: A` then leaves `y` as a survivor.
 - **Should `--out` refuse every file that is a description?** Here it only protects this run's input.
@@ -35,6 +33,9 @@
 11. Every cluster that is accepted gets a plan, in time that grows about as its size does.
 12. A character that can't be seen never splits a rack in two, or hides a line.
 13. `--out` never replaces FILE, or a file that holds exactly the input.
+14. An input that is refused prints no plan, and neither makes nor changes the file that `--out`
+    names.
+15. Every cluster that is accepted has a rack.
 
 ## Other rules that a user would notice
 - Between groups with equally few cross-rack reads, the one with the fewest blocks not yet fetched
@@ -54,6 +55,8 @@
   a name with a character that can't be printed or seen, such as a no-break space or a zero-width
   joiner.
 - An accented letter is the same whether it's written as one character or two.
-- An input with no failed rack, or with nothing in it, isn't a mistake. The plan says that no rack
-  has failed.
+- An input with no `rack` line is refused, with no line number, even if `--failed` is given. A
+  mistake on a line is reported first.
+- A rack with no blocks isn't a mistake. Nor is a cluster with no failed rack, whose plan says that
+  no rack has failed.
 - `--out` replaces its file all at once.

@@ -30,7 +30,7 @@ test "a missing block that is in no group is stuck" {
 }
 
 test "with no failure, or no blocks, there is nothing to do" {
-  expect outcome(each("rack A: a b; group g: a b", "rack A:; failed: A", "")).is_empty()
+  expect outcome(each("rack A: a b; group g: a b", "rack A:; failed: A", "rack A:")).is_empty()
 }
 
 test "a larger group wins if fewer of its members are in other racks" {

@@ -18,10 +18,17 @@ pub type Problem =
   | member_listed_twice(Text)
   | unknown_block(Text)
   | unknown_rack(Text)
+  | no_racks
 
-pub data Mistake { line_number: Int, problem: Problem }
+// A mistake in the input as a whole has no line number.
+pub data Mistake { line_number: Int?, problem: Problem }
 
-pub fn Problem.message(self) -> Text {
+pub fn Mistake.message(self) -> Text {
+  line_number = @line_number else return @problem.message()
+  "line {line_number}: {@problem.message()}"
+}
+
+fn Problem.message(self) -> Text {
   match self {
     :not_utf8 => "the text isn't UTF-8"
     :odd_line_break => "lines have to end with LF or CR LF"
@@ -34,6 +41,7 @@ pub fn Problem.message(self) -> Text {
     :member_listed_twice(block) => "block {block} is in this group twice"
     :unknown_block(block) => "block {block} isn't in any rack"
     :unknown_rack(rack) => "there is no rack {rack}"
+    :no_racks => "the input has no racks"
   }
 }
 
@@ -100,6 +108,9 @@ fn cluster_from(take statements: List<Statement>) -> Cluster {
       fail Mistake { line_number: statement.line_number, problem }
     }
   }
+
+  // Otherwise an export that died would look like a cluster in which nothing has failed.
+  if draft.racks.is_empty() { fail Mistake { line_number: none, problem: :no_racks } }
 
   Cluster { racks: draft.racks, blocks: draft.blocks, groups: draft.groups }
 }

@@ -73,7 +73,7 @@ fn cluster_for(input: [u8], failed: [Text]) -> Cluster {
     })
 
   var cluster = description.parse(input) catch mistake {
-    fail Failure.bad_description("line {mistake.line_number}: {mistake.problem.message()}")
+    fail Failure.bad_description(mistake.message())
   }
 
   if not failed.is_empty() {

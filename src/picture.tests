@@ -102,7 +102,7 @@ test "nothing on the page is hidden or cut off" {
 test "long names, wide characters and empty clusters fit too" {
   long = "x".repeat(300)
   text = each(
-    "",
+    "rack A:",
     "rack A:; failed: A",
     "rack {long}: a {long} 磁盘; rack S: s; failed: {long}; group {long}: {long} s; group 组: a 磁盘",
   )

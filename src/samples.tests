@@ -29,7 +29,7 @@ pub fn random_cluster(seed: u64) -> Cluster {
 
 // The edges of what the output has to show, which a random cluster may miss.
 const edge_cases = [
-  "",
+  "rack A:",
   "rack A:; failed: A",
   "rack A: a b; group g: a b",                               // Nothing has failed.
   "rack S: s; rack A: a; failed: A",                         // One block is stuck.

@@ -32,8 +32,13 @@ for route in by_{name,link,device,redirect,two_way_redirect,pipe,substitution}; 
   $route -o /dev/stdout | cmp -s - picture || complain "$route: a pipe wasn't written"
 done
 
-# An empty input has nothing to lose, so it can be planned into an empty file, as from mktemp.
+# An empty file, as from mktemp, is replaced like any other.
 : > empty
-: | "$PROGRAM" - -o empty && [ -s empty ] || complain "an empty file wasn't replaced"
+by_pipe -o empty && cmp -s empty picture || complain "an empty file wasn't replaced"
+
+cp picture last
+false | "$PROGRAM" - -o last 2> err
+[ $? = 1 ] && grep -q 'the input has no racks' err && cmp -s last picture ||
+  complain "a pipe that died replaced the last plan"
 
 exit $status
