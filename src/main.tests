@@ -69,6 +69,23 @@ test "a rack with no blocks and no failure is enough for a plan" with scenarios 
   })
 }
 
+test "a rack that is typed in two cases is refused at its later spelling" with scenarios {
+  (input, message) = each(
+    (
+      "rack A: x\nrack a: y\ngroup g: x y\nfailed: A\n",
+      "line 2: rack a differs from rack A only in case",
+    ),
+    (
+      "group g: x y\nrack Hall-1: x\nrack B: y\nrack Hall-1: z\nrack hALL-1:\nrack hALL-1: w\n",
+      "line 5: rack hALL-1 differs from rack Hall-1 only in case",
+    ),
+  )
+
+  with_tool(() => {
+    expect run_command("- --text", input: input) == refusal(message)
+  })
+}
+
 test "--failed replaces the failures in the file" with scenarios {
   with_tool(() => {
     expect run_command("in --text --failed B").stdout.contains("b in rack B, by group g")
