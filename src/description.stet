@@ -59,6 +59,7 @@ const odd_line_breaks = ["\r", "\u{b}", "\u{c}", "\u{85}", "\u{2028}", "\u{2029}
 pub fn parse(input: [u8]) -> Cluster {
   claim if succeeds { marks_the_failed_racks(result.racks, statements_in(input)) }
   claim if succeeds { not result.racks.is_empty() }
+  claim if succeeds { differ_by_more_than_case(result.racks) }
 
   cluster_from(statements_in(input))
 }
@@ -79,6 +80,12 @@ spec fn marks_the_failed_racks(racks: [Rack], statements: [Statement]) -> Bool {
         }
       }
     }
+}
+
+spec fn differ_by_more_than_case(racks: [Rack]) -> Bool {
+  every id, rack in racks {
+    every earlier in racks[..id] { earlier.name.lower_ascii() != rack.name.lower_ascii() }
+  }
 }
 
 fn statements_in(input: [u8]) -> List<Statement> {

@@ -134,6 +134,24 @@ test "a letter is the same letter however Unicode spells it" {
   }
 }
 
+test "racks are refused for differing in the case of A to Z, and for no other likeness" {
+  (capitals, smalls) = ("ABCDEFGHIJKLMNOPQRSTUVWXYZ", "abcdefghijklmnopqrstuvwxyz")
+
+  // These are symbols that are as far apart as A and a, accents, Turkish i's and Cyrillic a's.
+  others = "@`[\{^~Ééİı\u{410}\u{430}"
+  chars = "{capitals}{smalls}{others}".char_list()
+  for i, first in chars {
+    for j, second in chars {
+      text = "rack r{first}1: x\nrack B:\nrack r{second}1: y"
+      if max(i, j) < 52 and (i - j).abs() == 26 {
+        expect parse(text) fails Mistake { line_number: 3, .. }
+      } else {
+        expect parse(text).racks.size == if i == j { 2 } else { 3 }
+      }
+    }
+  }
+}
+
 test "a file whose lines end in CR alone isn't read as one long comment" {
   text = "# hall 2\n{sample}".replace("\n", "\r")
   expect parse(text) fails Mistake { line_number: 1, .. }
