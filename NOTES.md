@@ -10,8 +10,6 @@
   `s t u` or `v w`, the plan fetches five blocks where three would do.
 - **Should a repair wait for a cheaper group?** Here it doesn't. A block is rebuilt in the first
   wave that can rebuild it, even by four cross-rack reads where the next wave would need none.
-- **Should racks with similar names be refused?** Here they aren't. After `rack A: x`, a slip such as
-  `rack a: y`, or a Cyrillic А, makes a second rack. `failed: A` then leaves `y` as a survivor.
 - **Should `--out` refuse every file that is a description?** Here it only protects this run's input.
   So `sed s/x/y/ f | repair-cascade - -o f` replaces `f` with the picture.
 
@@ -35,7 +33,8 @@
 13. `--out` never replaces FILE, or a file that holds exactly the input.
 14. An input that is refused prints no plan, and neither makes nor changes the file that `--out`
     names.
-15. Every cluster that is accepted has a rack.
+15. Every cluster that is accepted has a rack, and no two racks whose names differ only in the case
+    of A to Z.
 
 ## Other rules that a user would notice
 - Between groups with equally few cross-rack reads, the one with the fewest blocks not yet fetched
@@ -50,6 +49,9 @@
 - Names are case-sensitive, and are separated by spaces, tabs or commas. A `#` begins a comment only
   at the start of a word, which includes just after the line's first colon. Only a block's name may
   have a colon, and not at its end.
+- Two racks that differ only in the case of A to Z are refused at the first line with the later
+  spelling, whether or not either has failed. Blocks and groups may differ only in case, and
+  `failed:` and `--failed` need a rack's exact name.
 - These are refused: a block that is placed twice, a member that is in no rack or is listed twice, a
   group with fewer than two members, two groups with one name, a failed rack that doesn't exist, and
   a name with a character that can't be printed or seen, such as a no-break space or a zero-width

@@ -21,6 +21,10 @@ The input is a file, or `-` for standard input, with these lines in any order:
     group h: a1 a2
     failed: A
 
+An input with no racks is refused, and so are two racks whose names differ only in the case of A to
+Z. No other likeness is guessed at: a Latin A and a Cyrillic А, `r1` and `r01`, or `É` and `é` make
+separate racks, and one stays up when the other fails.
+
 It exits with 0 if it made a plan, even one with stuck blocks, with 1 for a mistake in the input,
 with 2 for a wrong option or a file that can't be read, and with 3 if the output can't be written.
 

@@ -12,6 +12,7 @@ pub type Problem =
   | unprintable
   | invisible(Char)
   | bad_line
+  | rack_in_two_cases(later: Text, earlier: Text)
   | block_placed_twice(block: Text, rack: Text)
   | group_named_twice(Text)
   | group_too_small(Text)
@@ -35,6 +36,7 @@ fn Problem.message(self) -> Text {
     :unprintable => "a name has a character that can't be printed"
     :invisible(c) => "a name has U+{Int(c).hex(4).upper_ascii()}, which can't be seen"
     :bad_line => "expected `rack NAME: BLOCKS`, `group NAME: BLOCKS` or `failed: RACKS`"
+    :rack_in_two_cases(later, earlier) => "rack {later} differs from rack {earlier} only in case"
     :block_placed_twice(block, rack) => "block {block} is already in rack {rack}"
     :group_named_twice(group) => "there is already a group {group}"
     :group_too_small(group) => "group {group} needs at least two members"
@@ -182,12 +184,12 @@ type Draft {
   racks: List<Rack> = [],
   blocks: List<Block> = [],
   groups: List<Group> = [],
-  rack_ids: Map<Text, RackId> = Map(),
+  rack_ids: Map<Text, RackId> = Map(),  // Its keys have A to Z in lower case.
   block_ids: Map<Text, BlockId> = Map(),
   group_names: Set<Text> = Set(),
 }
-  claim every name, id in @rack_ids { id < @racks.size and @racks[id].name == name }
-  claim every id, rack in @racks { @rack_ids.get(rack.name) == id }
+  claim every key, id in @rack_ids { id < @racks.size and @racks[id].name.lower_ascii() == key }
+  claim every id, rack in @racks { @rack_ids.get(rack.name.lower_ascii()) == id }
 
 fn Draft.add(edit self, statement: Statement) {
   match statement.subject {
@@ -210,21 +212,25 @@ fn Draft.mark_failed(edit self, names: [Text]) {
   }
 
   for name in names {
-    rack = @rack_ids.get(name) else fail Problem.unknown_rack(name)
+    rack = @rack_ids.get(name.lower_ascii()) else fail Problem.unknown_rack(name)
+    if @racks[rack].name != name { fail Problem.unknown_rack(name) }
     @racks[rack].has_failed = true
   }
 }
 
 fn Draft.add_to_rack(edit self, name: Str, block_names: [Text]) {
   claim @racks
-    == if (old @racks).any(rack => rack.name == name) {
+    == if (old @racks).any(rack => rack.name.lower_ascii() == name.lower_ascii()) {
       old @racks
     } else {
       old @racks + [Rack { name }]
     }
 
-  rack = @rack_ids.get_or_insert(name, @racks.size)
+  rack = @rack_ids.get_or_insert(name.lower_ascii(), @racks.size)
   if rack == @racks.size { @racks.push(Rack { name }) }
+
+  // Otherwise a slip of the shift key would split one rack into two, of which only one fails.
+  if @racks[rack].name != name { fail Problem.rack_in_two_cases(name, @racks[rack].name) }
 
   for block_name in block_names {
     if @block_ids.get(block_name) is some(placed) {

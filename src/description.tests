@@ -35,12 +35,12 @@ test "any cluster that is written out reads back the same" {
 test "a failure names a rack exactly, and not one with a similar name" {
   (line, marks) = each(
     ("failed: A", [true, false, false, false]),
-    ("failed: a,failed", [false, true, false, true]),
+    ("failed: A1,failed", [false, true, false, true]),
     ("failed:\tAA # A", [false, false, true, false]),
     ("# failed: A", [false, false, false, false]),
   )
 
-  cluster = parse("rack A:\nrack a:\nrack AA:\nrack failed: A\n{line}")
+  cluster = parse("rack A:\nrack A1:\nrack AA:\nrack failed: A\n{line}")
   expect cluster.racks.map(rack => rack.has_failed) == marks
 }
 
@@ -72,12 +72,14 @@ fn complaint_about(line: [u8]) -> Text {
 
 test "each mistake is reported with its line" {
   expect complaint_about("rack C: c1") == "accepted"
+  expect complaint_about("rack b: b1") == "rack b differs from rack B only in case"
   expect complaint_about("rack B: a2") == "block a2 is already in rack A"
   expect complaint_about("group g: a2 b1") == "there is already a group g"
   expect complaint_about("group h: a2") == "group h needs at least two members"
   expect complaint_about("group h: a2 a2") == "block a2 is in this group twice"
   expect complaint_about("group h: a2 A1") == "block A1 isn't in any rack"
   expect complaint_about("failed: C") == "there is no rack C"
+  expect complaint_about("failed: b") == "there is no rack b"
   expect complaint_about("failed: B C") == "there is no rack C"
   expect complaint_about("rack C: c1\u{a0}c2") == "a name has U+00A0, which can't be seen"
   expect complaint_about("# new\rrack C: c1") == "lines have to end with LF or CR LF"
