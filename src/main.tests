@@ -86,6 +86,42 @@ test "a rack that is typed in two cases is refused at its later spelling" with s
   })
 }
 
+test "a failure that ran into a rack's line isn't read as a block" with scenarios {
+  with_tool(() => {
+    refused = run_command("- --text", input: "rack B: b\nrack A: a failed:A\ngroup g: a b\n")
+    expect refused
+      == refusal("line 2: expected `rack NAME: BLOCKS`, `group NAME: BLOCKS` or `failed: RACKS`")
+  })
+}
+
+test "names that only resemble a failure or each other still get a plan" with scenarios {
+  input = """
+    rack r1: x failed
+    rack r01: X osd:7 unfailed:1
+    group g: x X
+    group G: failed osd:7 unfailed:1
+    failed: r1
+
+    """
+
+  stdout = """
+    Failed: rack r1
+    2 blocks missing: 2 rebuilt in 1 wave, 0 stuck under this method
+    3 blocks fetched, 3 across racks (each block counts once)
+
+    Wave 1: 2 repairs, 3 new fetches
+      x in rack r1, by group g
+        from other racks: X
+      failed in rack r1, by group G
+        from other racks: osd:7 unfailed:1
+
+    """
+
+  with_tool(() => {
+    expect run_command("- --text", input: input) == CommandResult { stdout }
+  })
+}
+
 test "--failed replaces the failures in the file" with scenarios {
   with_tool(() => {
     expect run_command("in --text --failed B").stdout.contains("b in rack B, by group g")
