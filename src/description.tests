@@ -180,6 +180,22 @@ test "no line is lost or joined to the one before it, whatever ends that one" {
   expect cluster == parse(sample)
 }
 
+test "a failure that runs into any kind of line is refused, and never lost" {
+  line = each("rack C:", "rack C: c1", "rack C:osd:7", "group h: a2 b1", "failed:", "failed: A")
+  gap = each(" ", "\t", ",", ", ")
+  failure = each("failed:B", "failed: B", "failed : B", "failed:,B", "failed:B A", "failed:B # new")
+  expect complaint_about(line + gap + failure) != "accepted"
+}
+
+test "a name that begins with failed: is a bad line only where it would make a block" {
+  bad_line = complaint_about("rack C: c1 failed: B")
+  expect complaint_about("rack C:failed:B") == bad_line
+  expect complaint_about("rack C: c1 failed:nowhere c2") == bad_line
+  expect complaint_about("group h: a2 b1 failed:B") == "block failed:B isn't in any rack"
+  expect complaint_about("failed: A failed:B") == "there is no rack failed:B"
+  expect complaint_about("rack failed:c1 failed2:B Failed:B osd:failed:B # failed:B") == "accepted"
+}
+
 test "damaged input is read or refused, with no panic or hang" (position: u16, new_byte: u8?) {
   var input = copy sample.bytes
   index = Int(position) % input.size
