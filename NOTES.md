@@ -49,6 +49,8 @@
 - Names are case-sensitive, and are separated by spaces, tabs or commas. A `#` begins a comment only
   at the start of a word, which includes just after the line's first colon. Only a block's name may
   have a colon, and not at its end.
+- A name that begins with `failed:` is refused on a `rack` line, as a failure that ran into it.
+  `failed`, `osd:7` and `unfailed:1` are valid blocks, so `rack A: a failed :A` has three.
 - Two racks that differ only in the case of A to Z are refused at the first line with the later
   spelling, whether or not either has failed. Blocks and groups may differ only in case, and
   `failed:` and `--failed` need a rack's exact name.

@@ -145,6 +145,11 @@ fn parse_line(line: [u8], line_number: Int) -> Statement? {
   names = names_in(tail)
   if names.any(name => name.ends_with(":")) { fail Problem.bad_line }
 
+  // A failure that ran into a rack's line would become a block. Other lines look their names up.
+  if subject is :rack(_) and names.any(name => name.starts_with("failed:")) {
+    fail Problem.bad_line
+  }
+
   Statement { line_number, subject, names }
 }
 
