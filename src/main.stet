@@ -104,7 +104,7 @@ fn is_the_input(target: Path, file: cli.FileOrDash, input: [u8]) -> Bool {
 
   // A pipe doesn't say which file fed it, so that file is known only by what it holds.
   stat = io.stat(target) else return false
-  stat.kind is :file and stat.size > 0 and stat.size == input.size and io.read(target) == input
+  stat.kind is :file and stat.size == input.size and io.read(target) == input
 }
 
 fn report_error(exit_code: u8, message: Str) -> u8 {

@@ -23,7 +23,7 @@ pub fn page_of(plan: Plan) -> Figure {
 
   width = max(page.width, min_width)
   if plan.stuck_count() > 0 { page.place_below(knot_view.draw(plan, width), section_gap) }
-  if not plan.cluster.racks.is_empty() { page.place_below(racks(plan, width), section_gap) }
+  page.place_below(racks(plan, width), section_gap)
   page
 }
 

@@ -63,7 +63,7 @@ test "the page gives the totals, and says what stuck means if any block is stuck
   truth = Expected(cluster)
   var words = truth.summary() + wire_meanings
   if truth.fates.has(:stuck) { words += stuck_preface }
-  if not cluster.racks.is_empty() { words.push("Racks") }
+  words.push("Racks")
 
   expect loose_words(page_of(Plan(cluster))) == "Storage repair cascade | {words.join(" | ")}"
 }
