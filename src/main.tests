@@ -191,6 +191,20 @@ test "--out may not name FILE, and a run that fails saves nothing" with scenario
   })
 }
 
+test "an input that is refused neither makes nor changes the file that --out names" with scenarios {
+  input = each("", "rack A: x\nrack a: y", "rack A: a failed:A")
+  options = each("", "--text", "--failed A")
+  scenarios.run(main, autostart: false, files: [("last", "the last plan")], () => {
+    for out in ["last", "new"] {
+      refused = run_command("- -o {out} {options}", input: input)
+      expect refused.exit_code == 1 and refused.stdout == ""
+    }
+
+    expect read_file("last") == "the last plan"
+    expect read_file("new") is none
+  })
+}
+
 test "--out may not name the file that standard input came from" with scenarios {
   with_tool(() => {
     expect run_command("- -o in", input: mirror)
