@@ -1,18 +1,5 @@
 # Notes
 
-## Open questions about the spec
-- **Other than which rack?** The spec doesn't say where a repair runs. Here a block is rebuilt in
-  its own rack, once that has been replaced. So every survivor is in another rack, and only a block
-  that was rebuilt earlier in the same rack is a local read.
-- **Is a block that was already fetched free when groups are compared?** Here it isn't. A group's
-  cost is the number of its members in other racks, and earlier fetches only break ties. So the
-  totals aren't always the smallest possible. If `a` is rebuilt from `s t u`, and `b` could be from
-  `s t u` or `v w`, the plan fetches five blocks where three would do.
-- **Should a repair wait for a cheaper group?** Here it doesn't. A block is rebuilt in the first
-  wave that can rebuild it, even by four cross-rack reads where the next wave would need none.
-- **Should `--out` refuse every file that is a description?** Here it only protects this run's input.
-  So `sed s/x/y/ f | repair-cascade - -o f` replaces `f` with the picture.
-
 ## Rules that must always hold
 1. A repair uses a group only when exactly one member is still missing. It never reads a block
    that is stuck, or that is rebuilt in the same wave or a later one.
@@ -37,6 +24,11 @@
     of A to Z.
 
 ## Other rules that a user would notice
+- A block is rebuilt in its own rack, once that has been replaced. So every survivor is in another
+  rack, and only a block that was rebuilt earlier in the same rack is a local read.
+- A group's cost is the number of its members in other racks, and earlier fetches only break ties.
+  So the totals aren't always the smallest possible.
+- A repair never waits for a cheaper group, since a missing block is a risk for as long as it waits.
 - Between groups with equally few cross-rack reads, the one with the fewest blocks not yet fetched
   wins, and then the first in the input. A wave's repairs choose in the order of their blocks in the
   input. That order, and not the cards' places, also decides which read of a block is the new fetch.
@@ -63,4 +55,4 @@
   mistake on a line is reported first.
 - A rack with no blocks isn't a mistake. Nor is a cluster with no failed rack, whose plan says that
   no rack has failed.
-- `--out` replaces its file all at once.
+- `--out` protects only this run's input. It replaces any other file that it names, all at once.

@@ -25,6 +25,10 @@ An input with no racks is refused, and so are two racks whose names differ only 
 Z. No other likeness is guessed at: a Latin A and a Cyrillic А, `r1` and `r01`, or `É` and `é` make
 separate racks, and one stays up when the other fails.
 
+`--out` protects only this run's input: the file that it was read from, or one that holds exactly the
+same bytes. It replaces any other file that it names, even a description. So
+`sed s/x/y/ f | out/repair-cascade - -o f` replaces `f` with the picture if sed changed anything.
+
 It exits with 0 if it made a plan, even one with stuck blocks, with 1 for a mistake in the input,
 with 2 for a wrong option or a file that can't be read, and with 3 if the output can't be written.
 
