@@ -23,7 +23,8 @@ The input is a file, or `-` for standard input, with these lines in any order:
 
 An input with no racks is refused, and so are two racks whose names differ only in the case of A to
 Z. No other likeness is guessed at: a Latin A and a Cyrillic А, `r1` and `r01`, or `É` and `é` make
-separate racks, and one stays up when the other fails.
+separate racks, and one stays up when the other fails. A block's name can't begin with `failed:`,
+which is taken for a failure that ran into the line before it.
 
 `--out` protects only this run's input: the file that it was read from, or one that holds exactly the
 same bytes. It replaces any other file that it names, even a description. So
@@ -46,6 +47,9 @@ has this and the other choices that the spec left open.
 
 ## What's proved, and what's tested
 These are proved:
+- **Refusals** (src/description.stet, src/main.stet). Every cluster that is accepted has a rack, and
+  no two racks whose names differ only in the case of A to Z. An input that is refused prints no
+  plan, and neither makes nor changes the file that `--out` names.
 - **Failures** (src/description.stet, src/main.stet). The racks marked as failed are exactly those
   on the file's `failed:` lines, or those that `--failed` names, which changes nothing else. A name
   that is no rack's is refused. What goes to be written is the text or picture of that cluster's plan.
@@ -72,8 +76,9 @@ These are proved:
 The proofs begin with the input's lines already split into words, and end at the plan. They rely on
 the claims of Stet's own libraries. The rest is only tested:
 - **Reading:** splitting lines and `--failed` into names, putting blocks in their racks and groups,
-  accepting valid input, and the other refusals. Random clusters are written out and read back, and
-  every invisible character and kind of line break is tried.
+  accepting valid input, every message and line number, and the other refusals, such as that of a
+  failure that ran into another line. Random clusters are written out and read back, and every
+  invisible character and kind of line break is tried.
 - **Breaking ties** between equally cheap groups, which is compared with a slow model.
 - **Showing the plan.** Every line of the text, and every word, kind of chip and wire of the picture,
   is compared with src/expected.tests on some 200 clusters. Other tests check that nothing is hidden,

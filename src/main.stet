@@ -29,7 +29,7 @@ claim before io.save_or_print(_, _) {
   any cluster_for(_, _) returned cluster { not cluster.racks.is_empty() }
 }
 
-claim never uses files except [read_input, is_the_input, io.save_or_print]
+claim never uses files except [files.read, io.save_or_print]
 claim never uses Stdout except [cli.read, cli.report, io.save_or_print]
 
 fn run(options: Options) {
