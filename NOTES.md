@@ -5,8 +5,9 @@
    that is stuck, or that is rebuilt in the same wave or a later one.
 2. Every block of a failed rack is either rebuilt once or shown as stuck, and no other block is.
 3. No block is left waiting, or called stuck, when one of its groups could rebuild it.
-4. Of the groups that could rebuild a block in its wave, none needs fewer reads from other racks
-   than the one that is used.
+4. Of the groups that could rebuild a block in its wave, none needs fewer cross-rack reads than
+   the one that is used. A read is cross-rack if its block is outside the rack where the repair is
+   made, and a block that has moved is read from its new rack.
 5. Read totals count each fetched block once, and the waves' new fetches add up to the total.
 6. The picture shows every repair beside the blocks that it reads, and every stuck block with the
    groups that bind it. Nothing in it is hidden behind something else.
@@ -15,19 +16,34 @@
    group. A knot is all the stuck blocks that are joined by shared groups, and no others.
 9. The failed racks are exactly those that `--failed` names, or without it, those that the file does.
 10. The text and the picture say what the plan does, in every name, number and wire.
-11. Every cluster that is accepted gets a plan, in time that grows about as its size does.
+11. Every cluster that is accepted gets a plan, in time that grows about as its size does, or if
+    live racks have spare room, no faster than its size times their number.
 12. A character that can't be seen never splits a rack in two, or hides a line.
 13. `--out` never replaces FILE, or a file that holds exactly the input.
 14. An input that is refused prints no plan, and neither makes nor changes the file that `--out`
     names.
 15. Every cluster that is accepted has a rack, and no two racks whose names differ only in the case
     of A to Z.
+16. No rack takes more moved blocks than its room, a failed rack takes none, and no rebuilt block
+    goes without room while a live rack has some.
+17. No block moves to a rack when another with room left is less crowded.
+18. Spare room never changes which blocks are rebuilt in which wave, or the knots.
+19. An input without spare lines shows nothing of spare room, in its text or its SVG file.
 
 ## Other rules that a user would notice
-- A block is rebuilt in its own rack, once that has been replaced. So every survivor is in another
-  rack, and only a block that was rebuilt earlier in the same rack is a local read.
-- A group's cost is the number of its members in other racks, and earlier fetches only break ties.
-  So the totals aren't always the smallest possible.
+- A rebuilt block moves to a live rack with room left, and uses one place. Repairs choose wave by
+  wave, and within a wave in their blocks' input order. They prefer the least crowding, then the
+  fewest cross-rack reads by the best group that can rebuild the block in this wave, then the most
+  room left, and then the rack whose first `rack` line comes first. The group is chosen after that.
+- Crowding is the number of members that the rack holds of each of the block's groups, added up over
+  all its groups. Blocks that moved there earlier count, even in the same wave. A move is crowded if
+  that was above 0, and it names, in input order, the groups that already had a member there.
+- If no live rack has room left, a block is rebuilt in its own rack, once that has been replaced.
+  Stuck blocks use no room, and room in a failed rack is ignored, even if `--failed` failed it.
+- Any spare line, even a failed rack's, gives the summary a fourth line. `Spare room used` lists
+  only the live racks that have one, and is left out if there are none.
+- A group's cost is the number of its cross-rack reads, and earlier fetches only break ties. So the
+  totals aren't always the smallest possible.
 - A repair never waits for a cheaper group, since a missing block is a risk for as long as it waits.
 - Between groups with equally few cross-rack reads, the one with the fewest blocks not yet fetched
   wins, and then the first in the input. A wave's repairs choose in the order of their blocks in the
@@ -50,6 +66,9 @@
   group with fewer than two members, two groups with one name, a failed rack that doesn't exist, and
   a name with a character that can't be printed or seen, such as a no-break space or a zero-width
   joiner.
+- A spare line is refused if it names no rack exactly, if its rack already has one, or if it has
+  anything but one number from 0 to 1000000000 in plain digits. That holds for a failed rack's too.
+  Leading zeros are allowed, but a sign or a comma isn't, even in `5,`.
 - An accented letter is the same whether it's written as one character or two.
 - An input with no `rack` line is refused, with no line number, even if `--failed` is given. A
   mistake on a line is reported first.
