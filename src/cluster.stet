@@ -1,11 +1,19 @@
-// What the engineer supplies: racks, the blocks in them, parity groups, and which racks failed.
+// What the engineer supplies: racks, their blocks and spare room, parity groups, and the failures.
 
 // An id is a position in one of the Cluster's lists, which are in the order of the input.
 pub type RackId = Size
 pub type BlockId = Size
 pub type GroupId = Size
 
-pub data Rack { name: Text, has_failed: Bool = false }
+pub const max_room = 1_000_000_000  // This limit comes from the ticket.
+pub type Room = Int where 0 <= it <= max_room
+
+pub data Rack {
+  name: Text,
+  has_failed: Bool = false,
+  spare: Room? = none,  // What its spare line says, if it has one.
+}
+
 pub data Block { name: Text, rack: RackId }
 
 // Any one member can be rebuilt from all of the others.
@@ -50,7 +58,9 @@ pub spec fn is_with_failed(after: Cluster, before: Cluster, names: [Text]) -> Bo
     and after.groups == before.groups
     and after.racks.size == before.racks.size
     and every id, rack in after.racks {
-      rack.name == before.racks[id].name and rack.has_failed == names.has(rack.name)
+      rack.name == before.racks[id].name
+        and rack.spare == before.racks[id].spare
+        and rack.has_failed == names.has(rack.name)
     }
 }
 

@@ -2,9 +2,10 @@
 //
 //     rack A: a1 a2      # the blocks that a rack holds
 //     group g: a1 b1 c1  # a parity group
+//     spare C: 5         # a rack's room for more blocks
 //     failed: A          # the racks that failed
 import unicode
-import ./cluster { Block, BlockId, Cluster, Group, Rack, RackId }
+import ./cluster { Block, BlockId, Cluster, Group, Rack, RackId, Room, max_room }
 
 pub type Problem =
   | not_utf8
@@ -17,6 +18,8 @@ pub type Problem =
   | group_named_twice(Text)
   | group_too_small(Text)
   | member_listed_twice(Text)
+  | bad_room
+  | second_spare_line(rack: Text)
   | unknown_block(Text)
   | unknown_rack(Text)
   | no_racks
@@ -35,24 +38,28 @@ fn Problem.message(self) -> Text {
     :odd_line_break => "lines have to end with LF or CR LF"
     :unprintable => "a name has a character that can't be printed"
     :invisible(c) => "a name has U+{Int(c).hex(4).upper_ascii()}, which can't be seen"
-    :bad_line => "expected `rack NAME: BLOCKS`, `group NAME: BLOCKS` or `failed: RACKS`"
+    :bad_line =>
+      "expected `rack NAME: BLOCKS`, `group NAME: BLOCKS`, `spare RACK: COUNT` or `failed: RACKS`"
     :rack_in_two_cases(later, earlier) => "rack {later} differs from rack {earlier} only in case"
     :block_placed_twice(block, rack) => "block {block} is already in rack {rack}"
     :group_named_twice(group) => "there is already a group {group}"
     :group_too_small(group) => "group {group} needs at least two members"
     :member_listed_twice(block) => "block {block} is in this group twice"
+    :bad_room => "spare room must be one number from 0 to {max_room}"
+    :second_spare_line(rack) => "rack {rack} already has a spare line"
     :unknown_block(block) => "block {block} isn't in any rack"
     :unknown_rack(rack) => "there is no rack {rack}"
     :no_racks => "the input has no racks"
   }
 }
 
-type Subject = rack(Text) | group(Text) | failed
+type Subject = rack(Text) | group(Text) | spare(rack: Text, Room) | failed
 
 // A line, with the names that follow its colon.
 type Statement { line_number: Int, subject: Subject, names: List<Text> }
 
 const separators = ascii_set(" \t,")
+const blanks = ascii_set(" \t")
 const byte_order_mark = "\u{feff}"
 
 // An editor may begin a new line at one of these, so a comment mustn't hide what follows it.
@@ -137,6 +144,11 @@ fn parse_line(line: [u8], line_number: Int) -> Statement? {
   subject: Subject = match names_in(head) {
     ["rack", name] => :rack(name)
     ["group", name] => :group(name)
+    ["spare", name] => return Statement {
+      line_number,
+      subject: :spare(name, room_in(tail)),
+      names: [],
+    }
     ["failed"] => :failed
     else => fail Problem.bad_line
   }
@@ -151,6 +163,12 @@ fn parse_line(line: [u8], line_number: Int) -> Statement? {
   }
 
   Statement { line_number, subject, names }
+}
+
+// A comma isn't a separator here, since `1,` may be what is left of `1,000`.
+fn room_in(text: Str) -> Room {
+  number = text.trim_chars(blanks).parse_digits(10) else fail Problem.bad_room
+  Room.of(number) else fail Problem.bad_room
 }
 
 // A # inside a word, as in disk#3 or osd:#7, is part of the name. Only the first colon ends a word.
@@ -200,8 +218,21 @@ fn Draft.add(edit self, statement: Statement) {
   match statement.subject {
     :rack(name) => @add_to_rack(name, statement.names)
     :group(name) => @add_group(name, statement.names)
+    :spare(name, room) => @give_room(name, room)
     :failed => @mark_failed(statement.names)
   }
+}
+
+fn Draft.rack_named(self, name: Str) -> RackId {
+  rack = @rack_ids.get(name.lower_ascii()) else fail Problem.unknown_rack(name)
+  if @racks[rack].name != name { fail Problem.unknown_rack(name) }
+  rack
+}
+
+fn Draft.give_room(edit self, name: Str, room: Room) {
+  rack = @rack_named(name)
+  if @racks[rack].spare is not none { fail Problem.second_spare_line(name) }
+  @racks[rack].spare = room
 }
 
 fn Draft.mark_failed(edit self, names: [Text]) {
@@ -217,8 +248,7 @@ fn Draft.mark_failed(edit self, names: [Text]) {
   }
 
   for name in names {
-    rack = @rack_ids.get(name.lower_ascii()) else fail Problem.unknown_rack(name)
-    if @racks[rack].name != name { fail Problem.unknown_rack(name) }
+    rack = @rack_named(name)
     @racks[rack].has_failed = true
   }
 }

@@ -1,6 +1,6 @@
 import tasks
 import unicode
-import ./samples { description_of, each_cluster }
+import ./samples { description_of, each_cluster, random_cluster_with_room }
 
 const sample = "rack A: a1 a2\nrack B: b1\ngroup g: a1 b1\nfailed: A\n"
 
@@ -30,6 +30,24 @@ test "the same cluster can be written in several ways" {
 test "any cluster that is written out reads back the same" {
   cluster = each_cluster(300)
   expect parse(description_of(cluster)) == cluster
+}
+
+test "spare room reads back the same" {
+  cluster = random_cluster_with_room(u64(each(0..100)))
+  expect parse(description_of(cluster)) == cluster
+}
+
+test "a spare line may come anywhere, and gives room to just its rack" {
+  (line, room) = each(
+    ("spare B: 5", 5),
+    ("spare B:0", 0),
+    (" spare\tB :\t1000000000 # 7", 1_000_000_000),
+    ("spare B: 000000000000000000000000012\r", 12),
+  )
+
+  cluster = parse(each("{line}\n{sample}", "{sample}{line}"))
+  expect cluster.racks[0].spare is none and cluster.racks[1].spare == room
+  expect cluster.blocks == parse(sample).blocks
 }
 
 test "a failure names a rack exactly, and not one with a similar name" {
@@ -81,9 +99,50 @@ test "each mistake is reported with its line" {
   expect complaint_about("failed: C") == "there is no rack C"
   expect complaint_about("failed: b") == "there is no rack b"
   expect complaint_about("failed: B C") == "there is no rack C"
+  expect complaint_about("spare C: 1") == "there is no rack C"
+  expect complaint_about("spare b: 1") == "there is no rack b"
   expect complaint_about("rack C: c1\u{a0}c2") == "a name has U+00A0, which can't be seen"
   expect complaint_about("# new\rrack C: c1") == "lines have to end with LF or CR LF"
   expect complaint_about([0xff]) == "the text isn't UTF-8"
+}
+
+test "spare room is one number in plain digits, even in a rack that failed" {
+  rack = each("A", "B")
+  for room in [
+    "",
+    "# 5",
+    "1000000001",
+    "18446744073709551617",
+    "-1",
+    "-0",
+    "+1",
+    "1.0",
+    "1e3",
+    "0x1",
+    "1_000",
+    "1,000",
+    "1,",
+    ",1",
+    "1 2",
+    "5:",
+    "5#6",
+    "five",
+    "\u{ff15}",
+    "5\u{a0}",
+    "\r5",
+    "5 failed: B",
+  ] {
+    expect complaint_about("spare {rack}: {room}")
+      == "spare room must be one number from 0 to 1000000000"
+  }
+}
+
+test "a rack has only one spare line, even if it failed or has no room" {
+  rack = each("A", "B")
+  expect parse("spare {rack}: {each(0, 2)}\n{sample}spare {rack}: 2") fails Mistake {
+    line_number: 6,
+    problem: :second_spare_line(_),
+  }
 }
 
 test "a line of any other shape is refused" {
@@ -93,6 +152,9 @@ test "a line of any other shape is refused" {
     "rack C D: c1",
     "failed A:",
     "shelf C: c1",
+    "spare: 1",
+    "spare B 1",
+    "spare A B: 1",
     ":",
     "rack hall:7: c1",
   )
@@ -181,7 +243,16 @@ test "no line is lost or joined to the one before it, whatever ends that one" {
 }
 
 test "a failure that runs into any kind of line is refused, and never lost" {
-  line = each("rack C:", "rack C: c1", "rack C:osd:7", "group h: a2 b1", "failed:", "failed: A")
+  line = each(
+    "rack C:",
+    "rack C: c1",
+    "rack C:osd:7",
+    "group h: a2 b1",
+    "spare B:",
+    "spare B: 1",
+    "failed:",
+    "failed: A",
+  )
   gap = each(" ", "\t", ",", ", ")
   failure = each("failed:B", "failed: B", "failed : B", "failed:,B", "failed:B A", "failed:B # new")
   expect complaint_about(line + gap + failure) != "accepted"
@@ -197,7 +268,7 @@ test "a name that begins with failed: is a bad line only where it would make a b
 }
 
 test "damaged input is read or refused, with no panic or hang" (position: u16, new_byte: u8?) {
-  var input = copy sample.bytes
+  var input = concat([sample, each("", "spare B: 1000000000\n")])
   index = Int(position) % input.size
   if new_byte is some(byte) { input[index] = byte } else { input.truncate(index) }
   _ = tasks.isolated(

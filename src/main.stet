@@ -11,10 +11,11 @@ import ./report
 
 // Draws, as SVG, the order in which the blocks of failed racks can be repaired.
 data Options {
-  file: cli.FileOrDash,  // lines of `rack A: BLOCKS`, `group G: BLOCKS` and `failed: RACKS`
-  failed: List<Text>,    // racks that failed, in place of those that FILE gives
-  out: cli.File?,        // save to this file, in place of printing
-  text: Bool,            // write the plan as text, in place of the picture
+  // lines of `rack A: BLOCKS`, `group G: BLOCKS`, `spare A: COUNT` and `failed: RACKS`
+  file: cli.FileOrDash,
+  failed: List<Text>,  // racks that failed, in place of those that FILE gives
+  out: cli.File?,      // save to this file, in place of printing
+  text: Bool,          // write the plan as text, in place of the picture
 }
 
 Options is cli.Cli {

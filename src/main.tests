@@ -89,8 +89,23 @@ test "a rack that is typed in two cases is refused at its later spelling" with s
 test "a failure that ran into a rack's line isn't read as a block" with scenarios {
   with_tool(() => {
     refused = run_command("- --text", input: "rack B: b\nrack A: a failed:A\ngroup g: a b\n")
-    expect refused
-      == refusal("line 2: expected `rack NAME: BLOCKS`, `group NAME: BLOCKS` or `failed: RACKS`")
+    forms = "`rack NAME: BLOCKS`, `group NAME: BLOCKS`, `spare RACK: COUNT` or `failed: RACKS`"
+    expect refused == refusal("line 2: expected {forms}")
+  })
+}
+
+test "a wrong spare line is refused with its number" with scenarios {
+  (input, message) = each(
+    (
+      "rack A: a\nrack B: b\nspare B: 1,000\n",
+      "line 3: spare room must be one number from 0 to 1000000000",
+    ),
+    ("spare B: 2\nrack A: a\nrack B: b\nspare B: 2\n", "line 4: rack B already has a spare line"),
+    ("rack A: a\nrack B: b\nspare b: 2\nfailed: A\n", "line 3: there is no rack b"),
+  )
+
+  with_tool(() => {
+    expect run_command("- --text", input: input) == refusal(message)
   })
 }
 

@@ -1,6 +1,6 @@
 // Clusters for the tests of several modules.
 import random
-import ./cluster { Block, BlockId, Cluster, Group, Rack }
+import ./cluster { Block, BlockId, Cluster, Group, Rack, Room }
 import ./description
 
 // Reads a description whose lines are separated by semicolons.
@@ -27,6 +27,18 @@ pub fn random_cluster(seed: u64) -> Cluster {
   Cluster { racks, blocks, groups }
 }
 
+// Returns `random_cluster(seed)` with some empty racks, and with room that often runs out.
+pub fn random_cluster_with_room(seed: u64) -> Cluster {
+  cluster = random_cluster(seed)
+  var rng = random.new(~seed), racks = copy cluster.racks
+  for id in 0..rng.below(3) { racks.push(Rack { name: "E{id}" }) }
+  for edit rack in racks {
+    if rng.below(4) > 0 { rack.spare = Room(rng.below(5)) }
+  }
+
+  Cluster { ..cluster, racks }
+}
+
 // The edges of what the output has to show, which a random cluster may miss.
 const edge_cases = [
   "rack A:",
@@ -47,11 +59,12 @@ pub fn each_cluster(random_count: Int) -> Cluster {
   random_cluster(u64(index - edge_cases.size))
 }
 
-// Writes a cluster out, with its failures and groups ahead of the racks that they refer to.
+// Writes a cluster out, with its other lines ahead of the racks that they refer to.
 pub fn description_of(cluster: Cluster) -> Text {
   var text = ""
   for rack in cluster.racks {
     if rack.has_failed { text.add("failed: {rack.name}\n") }
+    if rack.spare is some(room) { text.add("spare {rack.name}: {room}\n") }
   }
 
   for group in cluster.groups {
