@@ -14,6 +14,11 @@ pub data Rack {
   spare: Room? = none,  // What its spare line says, if it has one.
 }
 
+// Returns none unless the rack is live and has a spare line.
+pub fn Rack.usable_room(self) -> Room? {
+  if @has_failed { none } else { @spare }
+}
+
 pub data Block { name: Text, rack: RackId }
 
 // Any one member can be rebuilt from all of the others.

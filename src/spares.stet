@@ -1,0 +1,74 @@
+// Chooses the live rack that a rebuilt block moves to, and keeps count of the room that is left.
+import ./cluster { Cluster, GroupId, RackId }
+
+pub data Move {
+  rack: RackId,
+  crowds: List<GroupId>,  // The block's groups that already had a member there, in input order.
+}
+
+pub type Spares {
+  // A rack with no room isn't here, so that it adds nothing to the time that a choice takes.
+  room_left: Map<RackId, Int>,
+
+  // How many of each group's members each rack holds. It's only kept for racks that had room.
+  held: List<Map<RackId, Int>>,
+}
+
+// `groups_of` has the groups of each block.
+pub fn Spares.new(cluster: Cluster, groups_of: [List<GroupId>]) -> Spares {
+  var room_left = Map<RackId, Int>()
+  for id, rack in cluster.racks {
+    if rack.usable_room() is some(room) and room > 0 { room_left[id] = room }
+  }
+
+  var held = List.filled(cluster.groups.size, Map<RackId, Int>())
+  for id, block in cluster.blocks {
+    if room_left.has(block.rack) { count_member(edit held, groups_of[id], block.rack) }
+  }
+
+  Spares { room_left, held }
+}
+
+// Takes a place for a missing block, or returns none if no live rack has room left. The block is in
+// `groups`, and those that are `usable` can rebuild it now.
+pub fn Spares.take_place(
+  edit self,
+  groups: [GroupId],
+  usable: [GroupId],
+  cluster: Cluster,
+) -> Move? {
+  rack = try @best_rack(groups, usable, cluster)
+  crowds = groups.filter(group => @members_in(rack, group) > 0)
+  count_member(edit @held, groups, rack)
+  @room_left[rack] -= 1
+  if @room_left[rack] == 0 { @room_left.swap_remove(rack) }
+  Move { rack, crowds }
+}
+
+// Prefers the least crowding, then the fewest cross-rack reads, the most room and the first rack.
+fn Spares.best_rack(self, groups: [GroupId], usable: [GroupId], cluster: Cluster) -> RackId? {
+  racks = @room_left.keys()
+  racks.min_by(rack => {
+    (@crowding(rack, groups), @fewest_reads(rack, usable, cluster), -@room_left[rack], rack)
+  })
+}
+
+fn Spares.crowding(self, rack: RackId, groups: [GroupId]) -> Int {
+  groups.sum(group => @members_in(rack, group))
+}
+
+// A repair reads every member but the missing one, and only those outside the rack are counted.
+fn Spares.fewest_reads(self, rack: RackId, usable: [GroupId], cluster: Cluster) -> Int {
+  var fewest = Int.max_value()
+  for group in usable {
+    fewest = min(fewest, cluster.groups[group].members.size - 1 - @members_in(rack, group))
+  }
+
+  fewest
+}
+
+fn Spares.members_in(self, rack: RackId, group: GroupId) -> Int { @held[group].get(rack) else 0 }
+
+fn count_member(edit held: [Map<RackId, Int>], groups: [GroupId], rack: RackId) {
+  for group in groups { held[group].increment(rack) }
+}
