@@ -1,16 +1,23 @@
-// Decides which missing blocks are rebuilt, in which wave, and from which group.
+// Decides which missing blocks are rebuilt, in which wave, in which rack and from which group.
 part rules, proofs/cascade
 
-import ./cluster { BlockId, Cluster, GroupId }
+import ./cluster { BlockId, Cluster, GroupId, RackId }
+import ./spares { Move, Spares }
 
-// Waves count from 1. A block is `stuck` until a wave rebuilds it.
-pub type Fate = survived | rebuilt(wave: Int, group: GroupId) | stuck
+// Waves count from 1. A block is `stuck` until a wave rebuilds it, in its own rack unless it has
+// a move.
+pub type Fate = survived | rebuilt(wave: Int, group: GroupId, move: Move?) | stuck
+
+// Returns the rack that a block is read from, which for a rebuilt one is where its repair is made.
+pub fn rack_holding(block: BlockId, cluster: Cluster, fates: [Fate]) -> RackId {
+  if fates[block] is :rebuilt(_, _, some(move)) { move.rack } else { cluster.blocks[block].rack }
+}
 
 // The repairs of a wave run side by side, so none of them can read what another one rebuilds.
 fn Fate.is_readable_in(self, wave: Int) -> Bool {
   match self {
     :survived => true
-    :rebuilt(own_wave, _) => own_wave < wave
+    :rebuilt(own_wave, _, _) => own_wave < wave
     :stuck => false
   }
 }
@@ -38,7 +45,7 @@ pub fn fates_of(cluster: Cluster) -> List<Fate> {
   for group in 0..cluster.groups.size { changed.add(group) }
 
   var margins = List.filled(cluster.groups.size, Margins {})
-  var fetched = Set<BlockId>(), wave = 1
+  var spares = Spares(cluster, groups_of), fetched = Set<BlockId>(), wave = 1
   while not changed.is_empty() {
     invariant is_ready_for(wave, cluster, fates, changed)
     invariant every group in changed { group < cluster.groups.size }
@@ -46,7 +53,16 @@ pub fn fates_of(cluster: Cluster) -> List<Fate> {
     decreases waves_left(fates, changed)
 
     spec before = fates
-    rebuilt = run_wave(wave, cluster, changed, edit fates, edit fetched, edit margins)
+    rebuilt = run_wave(
+      wave,
+      cluster,
+      groups_of,
+      changed,
+      edit fates,
+      edit spares,
+      edit fetched,
+      edit margins,
+    )
     next = groups_holding(rebuilt, groups_of)
     proof wave_keeps_the_rules(wave, cluster, before, changed, fates, next)
     proof wave_makes_progress(wave, cluster, before, fates, rebuilt)
@@ -63,8 +79,10 @@ pub fn fates_of(cluster: Cluster) -> List<Fate> {
 fn run_wave(
   wave: Int,
   cluster: Cluster,
+  groups_of: [List<GroupId>],
   groups: Set<GroupId>,
   edit fates: List<Fate>,
+  edit spares: Spares,
   edit fetched: Set<BlockId>,
   edit margins: [Margins],
 ) -> List<BlockId> {
@@ -90,9 +108,11 @@ fn run_wave(
     }
 
     prove offers.has(block)
-    group = cheapest(offers[block], block, cluster, fetched)
-    prove is_best_group(group, block, cluster, old fates, wave)
-    fates[block] = :rebuilt(wave, group)
+    move = spares.take_place(groups_of[block], offers[block], cluster)
+    rack = move?.rack else cluster.blocks[block].rack
+    group = cheapest(offers[block], block, rack, cluster, fates, fetched)
+    prove is_best_group(group, block, rack, cluster, old fates, wave)
+    fates[block] = :rebuilt(wave, group, move)
     fetched.extend(cluster.groups[group].members.filter(member => member != block))
   }
 
@@ -190,20 +210,31 @@ fn only_missing(members: [BlockId], fates: [Fate], wave: Int) -> BlockId? {
   missing
 }
 
-// Chooses the group with the fewest reads from other racks. A tie goes to the one with the fewest
-// blocks that no repair has fetched yet, and then to the first in the input.
-fn cheapest(groups: [GroupId], block: BlockId, cluster: Cluster, fetched: Set<BlockId>) -> GroupId {
-  proved require block < cluster.blocks.size and groups.size > 0
+// Chooses the group with the fewest reads from outside `rack`. A tie goes to the one with the
+// fewest blocks that no repair has fetched yet, and then to the first in the input.
+fn cheapest(
+  groups: [GroupId],
+  block: BlockId,
+  rack: RackId,
+  cluster: Cluster,
+  fates: [Fate],
+  fetched: Set<BlockId>,
+) -> GroupId {
+  proved require fates.size == cluster.blocks.size and groups.size > 0
   proved require every group in groups { group < cluster.groups.size }
   claim never panics
   claim groups.has(result)
   claim every group in groups {
-    reads_from_other_racks(result, block, cluster) <= reads_from_other_racks(group, block, cluster)
+    reads_from_other_racks(result, block, rack, cluster, fates)
+      <= reads_from_other_racks(group, block, rack, cluster, fates)
   }
 
   best = groups.min_by(group => {
     members = cluster.groups[group].members
-    cross_rack_reads = members.count(member => cluster.is_cross_rack(member, block))
+    cross_rack_reads = members.count(member => {
+      member != block and rack_holding(member, cluster, fates) != rack
+    })
+
     new_reads = members.count(member => member != block and not fetched.has(member))
     (cross_rack_reads, new_reads, group)
   })

@@ -1,4 +1,4 @@
-import ./samples { cluster_of, random_cluster }
+import ./samples { cluster_of, random_cluster, random_cluster_with_room }
 
 // Describes what happens to each missing block, as in "a: g in 1".
 fn outcome(text: Str) -> List<Text> {
@@ -8,7 +8,7 @@ fn outcome(text: Str) -> List<Text> {
     name = cluster.blocks[block].name
     match fate {
       :survived => {}
-      :rebuilt(wave, group) => lines.push("{name}: {cluster.groups[group].name} in {wave}")
+      :rebuilt(wave, group, _) => lines.push("{name}: {cluster.groups[group].name} in {wave}")
       :stuck => lines.push("{name}: stuck")
     }
   }
@@ -57,31 +57,69 @@ test "a block doesn't wait for a cheaper group" {
     == ["a: f in 1", "b: h in 1"]
 }
 
-// The spec's method done the slow way: every wave tries every group for every missing block.
+// The spec's method done the slow way: every wave tries every rack and every group for every
+// missing block. `racks` says where each block is.
 fn model(cluster: Cluster) -> List<Fate> {
   var fates = List.filled(cluster.blocks.size, Fate.survived), reads = List<BlockId>()
+  var racks = cluster.blocks.map(block => block.rack)
   for id, block in cluster.blocks {
     if cluster.racks[block.rack].has_failed { fates[id] = :stuck }
   }
 
   for wave in 1..=cluster.blocks.size {
     at_start = copy fates
-    for id, block in cluster.blocks {
+    for id in 0..cluster.blocks.size {
+      usable = groups_where(cluster, members => {
+        members.filter(member => at_start[member] == :stuck) == [id]
+      })
+
+      if usable.is_empty() { continue }
+      move = model_move(cluster, id, usable, racks)
+      if move is some(made) { racks[id] = made.rack }
+
       var choices = List<(Int, Int, GroupId)>()
-      for group_id, group in cluster.groups {
-        if group.members.filter(member => at_start[member] == :stuck) != [id] { continue }
-        others = group.members.filter(member => member != id)
-        far = others.filter(member => cluster.blocks[member].rack != block.rack)
-        choices.push((far.size, others.count(member => not reads.has(member)), group_id))
+      for group in usable {
+        others = cluster.groups[group].members.filter(member => member != id)
+        far = others.filter(member => racks[member] != racks[id])
+        choices.push((far.size, others.count(member => not reads.has(member)), group))
       }
 
-      (_, _, best) = choices.sorted().first() else continue
-      fates[id] = :rebuilt(wave, best)
+      (_, _, best) = choices.sorted()[0]
+      fates[id] = :rebuilt(wave, best, move)
       reads += cluster.groups[best].members.filter(member => member != id)
     }
   }
 
   fates
+}
+
+fn groups_where(cluster: Cluster, is_wanted: fn([BlockId]) -> Bool) -> List<GroupId> {
+  ids = List.filled_by(cluster.groups.size, id => GroupId(id))
+  ids.filter(id => is_wanted(cluster.groups[id].members))
+}
+
+fn model_move(cluster: Cluster, block: BlockId, usable: [GroupId], racks: [RackId]) -> Move? {
+  var choices = List<(Int, Int, Int, RackId)>()
+  for id, rack in cluster.racks {
+    arrivals = racks.count(other => other == id) - cluster.blocks.count(other => other.rack == id)
+    room_left = (rack.spare else 0) - arrivals
+    if rack.has_failed or room_left == 0 { continue }
+
+    own_groups = cluster.groups.filter(group => group.members.has(block))
+    crowding = own_groups.flat_map(group => group.members).count(member => racks[member] == id)
+    costs = usable.map(group => {
+      cluster.groups[group].members.count(member => member != block and racks[member] != id)
+    })
+
+    choices.push((crowding, costs.sorted()[0], -room_left, id))
+  }
+
+  (_, _, _, rack) = try choices.sorted().first()
+  crowds = groups_where(cluster, members => {
+    members.has(block) and members.any(member => racks[member] == rack)
+  })
+
+  Move { rack, crowds }
 }
 
 test "matches a slow model" {
@@ -92,11 +130,31 @@ test "matches a slow model" {
     expect fates == model(cluster)
 
     for fate in fates {
-      if fate is :rebuilt(wave, _) { deepest = max(deepest, wave) }
+      if fate is :rebuilt(wave, _, _) { deepest = max(deepest, wave) }
       if fate is :stuck { stuck_count += 1 }
     }
   }
 
   // The samples have to reach the cases that matter.
   expect deepest >= 6 and stuck_count >= 1_000
+}
+
+test "matches a slow model when racks have spare room" {
+  var clear = 0, crowded = 0, unmoved = 0
+  for seed in 0..2_000 {
+    cluster = random_cluster_with_room(u64(seed))
+    fates = fates_of(cluster)
+    expect fates == model(cluster)
+
+    for fate in fates {
+      :rebuilt(_, _, move) = fate else continue
+      match move {
+        some(made) if made.crowds.is_empty() => clear += 1
+        some(_) => crowded += 1
+        none => unmoved += 1
+      }
+    }
+  }
+
+  expect clear >= 1_000 and crowded >= 1_000 and unmoved >= 1_000
 }

@@ -20,7 +20,7 @@ pub fn Chip.of_block(plan: Plan, block: BlockId) -> Chip {
   match plan.fates[block] {
     :survived if plan.fetched.blocks.has(block) => Chip { skin: :survivor, name, note }
     :survived => Chip { skin: :unread, name, note }
-    :rebuilt(wave, _) => Chip { skin: :rebuilt, name, note, wave }
+    :rebuilt(wave, _, _) => Chip { skin: :rebuilt, name, note, wave }
     :stuck => Chip { skin: :stuck, name, note }
   }
 }

@@ -32,10 +32,6 @@ pub data Cluster { racks: List<Rack>, blocks: List<Block>, groups: List<Group> }
 
 pub fn Cluster.rack_of(self, block: BlockId) -> read Rack { @racks[@blocks[block].rack] }
 
-pub fn Cluster.is_cross_rack(self, source: BlockId, target: BlockId) -> Bool {
-  @blocks[source].rack != @blocks[target].rack
-}
-
 // Returns the groups that each block belongs to.
 pub fn Cluster.groups_by_block(self) -> List<List<GroupId>> {
   claim result.size == @blocks.size

@@ -12,7 +12,7 @@ pub fn Expected.new(cluster: Cluster) -> Expected {
   fates = cascade.fates_of(cluster)
   var steps = List<Step>()
   for block, fate in fates {
-    :rebuilt(wave, group) = fate else continue
+    :rebuilt(wave, group, _) = fate else continue
     sources = cluster.groups[group].members.filter(member => member != block)
     steps.push(Step { wave, block, group, sources })
   }
@@ -46,7 +46,7 @@ pub fn Expected.short_chip(self, block: BlockId) -> Text {
   match @fates[block] {
     :survived if @steps.any(step => step.sources.has(block)) => "survivor: {name}"
     :survived => "unread: {name}"
-    :rebuilt(wave, _) => "rebuilt: {wave} | {name}"
+    :rebuilt(wave, _, _) => "rebuilt: {wave} | {name}"
     :stuck => "stuck: {name}"
   }
 }

@@ -1,9 +1,10 @@
 // Arranges the fates of the blocks as waves of repairs and knots, for the report and the picture.
 part plan_rules, proofs/plan
 
-import ./cascade { Fate }
+import ./cascade { Fate, rack_holding, site_of }
 import ./cluster { BlockId, Cluster, GroupId }
 import ./knots { Leftovers }
+import ./spares { Move }
 
 pub data Read {
   block: BlockId,
@@ -32,7 +33,7 @@ pub type Plan {
   claim lists_only_the_repairs(@waves, @cluster, @fates)
   claim lists_every_repair(@waves, @fates)
   claim every wave in @waves { wave.repairs.size > 0 }
-  claim @waves.sum(wave => wave.repairs.size) == @fates.count(fate => fate is :rebuilt(_, _))
+  claim @waves.sum(wave => wave.repairs.size) == @fates.count(fate => fate is :rebuilt(_, _, _))
   claim holds_what_is_read(@fetched, @cluster, @fates)
   claim marks_the_repeats(all_reads(@waves))
   claim @waves.sum(wave => new_fetches_in(wave)) == @fetched.blocks.size
@@ -58,13 +59,17 @@ pub fn Plan.new(take cluster: Cluster) -> Plan {
 pub fn Plan.rebuilt_count(self) -> Int {
   claim result == @waves.sum(wave => wave.repairs.size)
 
-  @fates.count(fate => fate is :rebuilt(_, _))
+  @fates.count(fate => fate is :rebuilt(_, _, _))
 }
 
 pub fn Plan.stuck_count(self) -> Int {
   claim result + @waves.sum(wave => wave.repairs.size) == missing_count(@cluster)
 
   @fates.count(fate => fate is :stuck)
+}
+
+pub fn Plan.move_of(self, block: BlockId) -> read Move? {
+  if @fates[block] is :rebuilt(_, _, some(move)) { move } else { none }
 }
 
 pub fn Repair.cross_rack_count(self) -> Int { @reads.count(source => source.is_cross_rack) }
@@ -80,7 +85,7 @@ fn waves_of(cluster: Cluster, fates: [Fate]) -> List<Wave> {
   claim lists_only_the_repairs(result, cluster, fates)
   claim lists_every_repair(result, fates)
   claim marks_the_repeats(all_reads(result))
-  claim result.sum(wave => wave.repairs.size) == fates.count(fate => fate is :rebuilt(_, _))
+  claim result.sum(wave => wave.repairs.size) == fates.count(fate => fate is :rebuilt(_, _, _))
   claim if result.last() is some(last) { last.repairs.size > 0 }
 
   var waves = List<Wave>(), seen = Set<BlockId>()
@@ -98,11 +103,11 @@ fn waves_of(cluster: Cluster, fates: [Fate]) -> List<Wave> {
 
 fn blocks_by_wave(fates: [Fate]) -> List<List<BlockId>> {
   proved require every fate in fates {
-    if fate is :rebuilt(wave, _) { wave >= 1 }
+    if fate is :rebuilt(wave, _, _) { wave >= 1 }
   }
 
   claim is_schedule_up_to(fates.size, result, fates)
-  claim result.sum(blocks => blocks.size) == fates.count(fate => fate is :rebuilt(_, _))
+  claim result.sum(blocks => blocks.size) == fates.count(fate => fate is :rebuilt(_, _, _))
   claim if result.last() is some(last) { last.size > 0 }
 
   var schedule = List<List<BlockId>>()
@@ -110,7 +115,7 @@ fn blocks_by_wave(fates: [Fate]) -> List<List<BlockId>> {
     // Blocks are added in order, which is what keeps each wave's list ascending.
     invariant is_schedule_up_to(block, schedule, fates)
 
-    :rebuilt(wave, _) = fate else continue
+    :rebuilt(wave, _, _) = fate else continue
     schedule.grow_to(wave, [])
     schedule[wave - 1].push(block)
   }
@@ -137,8 +142,9 @@ fn wave_of(
   for index, block in blocks {
     invariant repairs.size == index and has_seen(seen, earlier + reads_of(repairs))
 
-    :rebuilt(_, group) = fates[block] else panic("a wave only has blocks that are rebuilt")
-    repair = repair_of(block, group, cluster, edit seen, proof_only(earlier + reads_of(repairs)))
+    :rebuilt(_, group, _) = fates[block] else panic("a wave only has blocks that are rebuilt")
+    repair =
+      repair_of(block, group, cluster, fates, edit seen, proof_only(earlier + reads_of(repairs)))
     repairs.push(repair)
   }
 
@@ -149,13 +155,14 @@ fn repair_of(
   block: BlockId,
   group: GroupId,
   cluster: Cluster,
+  fates: [Fate],
   edit seen: Set<BlockId>,
   earlier: ProofOnly<List<Read>>,
 ) -> Repair {
   proved require has_seen(seen, earlier)
   proved require block < cluster.blocks.size and group < cluster.groups.size
   claim result.block == block and result.group == group
-  claim reads_the_other_members(result, cluster)
+  claim reads_the_other_members(result, cluster, fates)
   claim has_seen(seen, earlier + result.reads)
 
   var reads = List<Read>()
@@ -163,7 +170,7 @@ fn repair_of(
   for index, source in sources {
     invariant reads.size == index and has_seen(seen, earlier + reads)
 
-    is_cross_rack = cluster.is_cross_rack(source, block)
+    is_cross_rack = crosses_racks(source, block, cluster, fates)
     is_repeat = not seen.add(source)
     reads.push(Read { block: source, is_cross_rack, is_repeat })
   }
@@ -176,7 +183,7 @@ fn fetched_by(cluster: Cluster, fates: [Fate]) -> Fetched {
 
   var fetched = Fetched {}
   for block, fate in fates {
-    :rebuilt(_, group) = fate else continue
+    :rebuilt(_, group, _) = fate else continue
     spec before = fetched.across_racks
     members = cluster.groups[group].members
     for at, source in members {
@@ -187,9 +194,13 @@ fn fetched_by(cluster: Cluster, fates: [Fate]) -> Fetched {
       }
 
       if source != block { fetched.blocks.add(source) }
-      if cluster.is_cross_rack(source, block) { fetched.across_racks.add(source) }
+      if crosses_racks(source, block, cluster, fates) { fetched.across_racks.add(source) }
     }
   }
 
   fetched
+}
+
+fn crosses_racks(source: BlockId, target: BlockId, cluster: Cluster, fates: [Fate]) -> Bool {
+  rack_holding(source, cluster, fates) != rack_holding(target, cluster, fates)
 }

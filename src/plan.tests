@@ -1,4 +1,4 @@
-import ./samples { cluster_of, random_cluster }
+import ./samples { cluster_of, random_cluster, random_cluster_with_room }
 
 test "a block that feeds several repairs is counted once" {
   plan = Plan(cluster_of("""
@@ -21,11 +21,13 @@ test "a block that is read in its own rack, and then from another, has crossed r
 
 // Gives the blocks real contents, with each group's parity kept beside it, and follows the plan.
 test "following the plan restores the right contents, with the reads that it counts" {
-  cluster = random_cluster(u64(each(0..300)))
+  seed = u64(each(0..300))
+  cluster = if each(false, true) { random_cluster_with_room(seed) } else { random_cluster(seed) }
   plan = Plan(cluster)
   contents = List.filled_by(cluster.blocks.size, block => u64(1) << block)
   parities = cluster.groups.map(group => group.members.sum(member => contents[member]))
   var disks = Map<BlockId, u64>(), reads = List<BlockId>(), far_reads = List<BlockId>()
+  var racks = cluster.blocks.map(block => block.rack)
   for id, block in cluster.blocks {
     if not cluster.racks[block.rack].has_failed { disks[id] = contents[id] }
   }
@@ -34,9 +36,10 @@ test "following the plan restores the right contents, with the reads that it cou
     expect not wave.repairs.is_empty()
     at_start = copy disks
     for repair in wave.repairs {
+      if plan.move_of(repair.block) is some(move) { racks[repair.block] = move.rack }
       var value = parities[repair.group]
       for source in repair.reads {
-        is_far = cluster.blocks[source.block].rack != cluster.blocks[repair.block].rack
+        is_far = racks[source.block] != racks[repair.block]
         expect source.is_cross_rack == is_far and source.is_repeat == reads.has(source.block)
         value ^= at_start[source.block]
         reads.push_unique(source.block)
@@ -52,4 +55,12 @@ test "following the plan restores the right contents, with the reads that it cou
   expect plan.rebuilt_count() == plan.waves.sum(wave => wave.repairs.size)
   expect plan.fetched.blocks.size == reads.size
   expect plan.fetched.across_racks.size == far_reads.size
+}
+
+test "spare room changes neither the waves nor the knots" {
+  seed = u64(each(0..300))
+  (plain, roomy) = (Plan(random_cluster(seed)), Plan(random_cluster_with_room(seed)))
+  expect roomy.leftovers == plain.leftovers
+  expect roomy.waves.map(wave => wave.repairs.map(repair => repair.block))
+    == plain.waves.map(wave => wave.repairs.map(repair => repair.block))
 }

@@ -1,25 +1,23 @@
 // What a plan has to say, as the terms of its claims. They share no code with it.
 part of plan
 
-spec fn knows_its_route(source: Read, target: BlockId, cluster: Cluster) -> Bool {
-  cluster.blocks.get(source.block) is some(from)
-    and cluster.blocks.get(target) is some(to)
-    and source.is_cross_rack == (from.rack != to.rack)
+spec fn knows_its_route(source: Read, target: BlockId, cluster: Cluster, fates: [Fate]) -> Bool {
+  source.is_cross_rack == (site_of(source.block, cluster, fates) != site_of(target, cluster, fates))
 }
 
-spec fn reads_the_other_members(repair: Repair, cluster: Cluster) -> Bool {
+spec fn reads_the_other_members(repair: Repair, cluster: Cluster, fates: [Fate]) -> Bool {
   group = cluster.groups.get(repair.group) else return false
   others = group.members.filter(member => member != repair.block)
   repair.reads.size == others.size and every at, source in repair.reads {
-    source.block == others[at] and knows_its_route(source, repair.block, cluster)
+    source.block == others[at] and knows_its_route(source, repair.block, cluster, fates)
   }
 }
 
 spec fn follows_its_fate(repair: Repair, wave: Int, cluster: Cluster, fates: [Fate]) -> Bool {
-  fates.get(repair.block) is some(:rebuilt(own_wave, group))
+  fates.get(repair.block) is some(:rebuilt(own_wave, group, _))
     and own_wave == wave
     and group == repair.group
-    and reads_the_other_members(repair, cluster)
+    and reads_the_other_members(repair, cluster, fates)
 }
 
 // A wave's repairs are in the order of their blocks, so none of them is listed twice.
@@ -34,7 +32,7 @@ spec fn lists_only_the_repairs(waves: [Wave], cluster: Cluster, fates: [Fate]) -
 
 spec fn lists_every_repair(waves: [Wave], fates: [Fate]) -> Bool {
   every block, fate in fates {
-    if fate is :rebuilt(number, _) {
+    if fate is :rebuilt(number, _, _) {
       1 <= number <= waves.size
         and any repair in waves[number - 1].repairs { repair.block == block }
     }
@@ -44,16 +42,14 @@ spec fn lists_every_repair(waves: [Wave], fates: [Fate]) -> Bool {
 // Whether `source` is read to rebuild `target`.
 spec fn feeds(source: BlockId, target: Int, cluster: Cluster, fates: [Fate]) -> Bool {
   source != target
-    and fates.get(target) is some(:rebuilt(_, id))
+    and fates.get(target) is some(:rebuilt(_, id, _))
     and cluster.groups.get(id) is some(group)
     and group.members.has(source)
 }
 
 spec fn feeds_across_racks(source: BlockId, target: Int, cluster: Cluster, fates: [Fate]) -> Bool {
   feeds(source, target, cluster, fates)
-    and cluster.blocks.get(source) is some(from)
-    and cluster.blocks.get(target) is some(to)
-    and from.rack != to.rack
+    and site_of(source, cluster, fates) != site_of(target, cluster, fates)
 }
 
 spec fn holds_what_is_read(fetched: Fetched, cluster: Cluster, fates: [Fate]) -> Bool {
@@ -97,8 +93,13 @@ pub proof fn every_read_finds_its_block(plan: Plan, index: Size, repair: Repair,
 // The number on a card is the one that the cascade's claims show to be the least.
 pub proof fn cards_give_the_true_cost(plan: Plan, index: Size, repair: Repair) {
   require index < plan.waves.size, plan.waves[index].repairs.has(repair)
-  claim repair.cross_rack_count()
-    == cascade.reads_from_other_racks(repair.group, repair.block, plan.cluster)
+  claim repair.cross_rack_count() == cascade.reads_from_other_racks(
+    repair.group,
+    repair.block,
+    site_of(repair.block, plan.cluster, plan.fates),
+    plan.cluster,
+    plan.fates,
+  )
 
-  cost_follows_the_routes(repair, plan.cluster)
+  cost_follows_the_routes(repair, plan.cluster, plan.fates)
 }

@@ -2,13 +2,14 @@
 import ./cluster { BlockId, Cluster }
 import ./knots { Leftovers }
 import ./plan { Plan, Repair }
+import ./spares { Move }
 import ./wording
 
 pub fn text_of(plan: Plan) -> Text {
   var text = "{wording.failure(plan)}\n{wording.outcome(plan)}\n{wording.read_totals(plan)}\n"
   for wave in plan.waves {
     text.add("\nWave {wave.number}: {wording.wave_totals(wave)}\n")
-    for repair in wave.repairs { text.add(repair_lines(plan.cluster, repair)) }
+    for repair in wave.repairs { text.add(repair_lines(plan, repair)) }
   }
 
   if plan.stuck_count() > 0 { text.add(stuck_lines(plan.cluster, plan.leftovers)) }
@@ -16,13 +17,23 @@ pub fn text_of(plan: Plan) -> Text {
   text
 }
 
-fn repair_lines(cluster: Cluster, repair: Repair) -> Text {
-  var text = "  {placed(cluster, repair.block)}, by group {cluster.groups[repair.group].name}\n"
+fn repair_lines(plan: Plan, repair: Repair) -> Text {
+  cluster = plan.cluster
+  move = plan.move_of(repair.block)
+  place = if move is some(made) {
+    moved(cluster, repair.block, made)
+  } else {
+    placed(cluster, repair.block)
+  }
+
+  var text = "  {place}, by group {cluster.groups[repair.group].name}\n"
   for (is_cross_rack, origin) in [(true, "other racks"), (false, "the same rack")] {
     reads = repair.reads.filter(source => source.is_cross_rack == is_cross_rack)
     names = reads.map(source => cluster.blocks[source.block].name)
     if not names.is_empty() { text.add("    from {origin}: {names.join(" ")}\n") }
   }
+
+  if move is some(made) and made.is_crowded() { text.add("    {wording.crowds(cluster, made)}\n") }
 
   text
 }
@@ -49,4 +60,9 @@ fn stuck_lines(cluster: Cluster, leftovers: Leftovers) -> Text {
 
 fn placed(cluster: Cluster, block: BlockId) -> Text {
   "{cluster.blocks[block].name} in rack {cluster.rack_of(block).name}"
+}
+
+fn moved(cluster: Cluster, block: BlockId, move: Move) -> Text {
+  route = "from rack {cluster.rack_of(block).name} to rack {cluster.racks[move.rack].name}"
+  "{cluster.blocks[block].name} {route}"
 }

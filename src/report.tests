@@ -28,6 +28,30 @@ test "lists each wave's repairs and what they read" {
     """
 }
 
+test "a move gives both racks and the groups that it crowds, and is read from its new rack" {
+  cluster = cluster_of("""
+    rack A: a b c; rack S: s; failed: A; spare S: 2
+    group f: a s; group g: b a; group h: c b a
+    """)
+
+  expect text_of(Plan(cluster)).contains("""
+    Wave 1: 1 repair, 1 new fetch
+      a from rack A to rack S, by group f
+        from the same rack: s
+        crowds: f
+
+    Wave 2: 1 repair, 1 new fetch
+      b from rack A to rack S, by group g
+        from the same rack: a
+        crowds: g h
+
+    Wave 3: 1 repair, 1 new fetch
+      c in rack A, by group h
+        from other racks: b a
+
+    """)
+}
+
 test "says so if nothing failed" {
   expect text_of(Plan(cluster_of("rack A: a"))) == """
     No rack has failed

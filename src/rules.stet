@@ -4,7 +4,7 @@ part of cascade
 // Whether the block is missing as the wave begins.
 spec fn is_missing(block: Int, fates: [Fate], wave: Int) -> Bool {
   fate = fates.get(block) else return true
-  fate is :stuck or (fate is :rebuilt(own_wave, _) and own_wave >= wave)
+  fate is :stuck or (fate is :rebuilt(own_wave, _, _) and own_wave >= wave)
 }
 
 spec fn is_only_missing(block: Int, members: [BlockId], fates: [Fate], wave: Int) -> Bool {
@@ -19,19 +19,39 @@ spec fn can_rebuild(group: Int, block: Int, cluster: Cluster, fates: [Fate], wav
     and is_only_missing(block, cluster.groups[group].members, fates, wave)
 }
 
-pub spec fn reads_from_other_racks(group: Int, block: Int, cluster: Cluster) -> Int {
-  if not (0 <= group < cluster.groups.size and 0 <= block < cluster.blocks.size) { return 0 }
-  home = cluster.blocks[block].rack
+// A block that has moved is in its new rack, and any other is in its own.
+pub spec fn site_of(block: Int, cluster: Cluster, fates: [Fate]) -> Int {
+  if fates.get(block) is some(:rebuilt(_, _, some(move))) { return move.rack }
+  if cluster.blocks.get(block) is some(listed) { listed.rack } else { -1 }
+}
+
+// What it costs to rebuild the block in this rack.
+pub spec fn reads_from_other_racks(
+  group: Int,
+  block: Int,
+  rack: Int,
+  cluster: Cluster,
+  fates: [Fate],
+) -> Int {
+  if not (0 <= group < cluster.groups.size) { return 0 }
   cluster.groups[group].members.count(member => {
-    cluster.blocks.get(member) is some(source) and source.rack != home
+    member != block and site_of(member, cluster, fates) != rack
   })
 }
 
-// The group can rebuild the block, and no other that can needs fewer reads from other racks.
-spec fn is_best_group(group: Int, block: Int, cluster: Cluster, fates: [Fate], wave: Int) -> Bool {
+// The group can rebuild the block, and no other that can needs fewer reads from outside the rack.
+spec fn is_best_group(
+  group: Int,
+  block: Int,
+  rack: Int,
+  cluster: Cluster,
+  fates: [Fate],
+  wave: Int,
+) -> Bool {
   can_rebuild(group, block, cluster, fates, wave) and every other in 0..cluster.groups.size {
     if can_rebuild(other, block, cluster, fates, wave) {
-      reads_from_other_racks(group, block, cluster) <= reads_from_other_racks(other, block, cluster)
+      reads_from_other_racks(group, block, rack, cluster, fates)
+        <= reads_from_other_racks(other, block, rack, cluster, fates)
     }
   }
 }
@@ -44,8 +64,9 @@ spec fn only_failed_racks_are_missing(cluster: Cluster, fates: [Fate]) -> Bool {
 
 spec fn repairs_use_best_groups(cluster: Cluster, fates: [Fate]) -> Bool {
   every block, fate in fates {
-    if fate is :rebuilt(wave, group) {
-      wave >= 1 and is_best_group(group, block, cluster, fates, wave)
+    if fate is :rebuilt(wave, group, _) {
+      wave >= 1
+        and is_best_group(group, block, site_of(block, cluster, fates), cluster, fates, wave)
     }
   }
 }
@@ -55,7 +76,7 @@ spec fn misses_no_repair(cluster: Cluster, fates: [Fate], wave: Int) -> Bool {
   every group in 0..cluster.groups.size {
     every block, fate in fates {
       if can_rebuild(group, block, cluster, fates, wave) {
-        fate is :rebuilt(own_wave, _) and own_wave == wave
+        fate is :rebuilt(own_wave, _, _) and own_wave == wave
       }
     }
   }
@@ -64,8 +85,8 @@ spec fn misses_no_repair(cluster: Cluster, fates: [Fate], wave: Int) -> Bool {
 // A block only waits for a wave if the wave before it rebuilds something.
 pub spec fn leaves_no_gap(fates: [Fate]) -> Bool {
   every fate in fates {
-    if fate is :rebuilt(wave, _) and wave > 1 {
-      any other in fates { other is :rebuilt(earlier, _) and earlier == wave - 1 }
+    if fate is :rebuilt(wave, _, _) and wave > 1 {
+      any other in fates { other is :rebuilt(earlier, _, _) and earlier == wave - 1 }
     }
   }
 }

@@ -6,6 +6,8 @@ pub data Move {
   crowds: List<GroupId>,  // The block's groups that already had a member there, in input order.
 }
 
+pub fn Move.is_crowded(self) -> Bool { not @crowds.is_empty() }
+
 pub type Spares {
   // A rack with no room isn't here, so that it adds nothing to the time that a choice takes.
   room_left: Map<RackId, Int>,

@@ -28,7 +28,7 @@ test "a wire leads from each rebuilt block to the next wave's repairs that read 
   for wave in plan.waves {
     for source in wave.repairs.flat_map(repair => repair.reads) {
       name = plan.cluster.blocks[source.block].name
-      if plan.fates[source.block] is :rebuilt(number, _) and number == wave.number - 1 {
+      if plan.fates[source.block] is :rebuilt(number, _, _) and number == wave.number - 1 {
         expected.push((name, name))
       }
     }

@@ -2,6 +2,7 @@
 import ./cluster { Cluster }
 import ./knots { Binding, Knot }
 import ./plan { Plan, Wave }
+import ./spares { Move }
 
 pub const stuck_heading = "Stuck under this method"
 
@@ -37,6 +38,10 @@ pub fn read_totals(plan: Plan) -> Text {
 pub fn wave_totals(wave: Wave) -> Text {
   repairs = wave.repairs.size.with_noun("repair", "repairs")
   "{repairs}, {wave.new_fetch_count().with_noun("new fetch", "new fetches")}"
+}
+
+pub fn crowds(cluster: Cluster, move: Move) -> Text {
+  "crowds: {move.crowds.map(group => cluster.groups[group].name).join(" ")}"
 }
 
 pub fn knot_totals(knot: Knot) -> Text {

@@ -16,7 +16,7 @@ spec fn has_every_usable_group(
 
 spec fn ends_before(wave: Int, fates: [Fate]) -> Bool {
   every fate in fates {
-    if fate is :rebuilt(own_wave, _) { own_wave < wave }
+    if fate is :rebuilt(own_wave, _, _) { own_wave < wave }
   }
 }
 
@@ -31,9 +31,10 @@ spec fn is_ready_for(wave: Int, cluster: Cluster, fates: [Fate], changed: Set<Gr
 }
 
 spec fn is_best_repair(fate: Fate, block: Int, cluster: Cluster, fates: [Fate], wave: Int) -> Bool {
-  fate is :rebuilt(own_wave, group)
+  fate is :rebuilt(own_wave, group, move)
     and own_wave == wave
-    and is_best_group(group, block, cluster, fates, wave)
+    and cluster.blocks.get(block) is some(listed)
+    and is_best_group(group, block, move?.rack else listed.rack, cluster, fates, wave)
 }
 
 // `after` is `before` with every repair that the wave allows, and with nothing else changed.
@@ -110,7 +111,7 @@ proof fn waves_follow_each_other(
   claim leaves_no_gap(fates)
 
   prove every block, fate in fates {
-    if fate is :rebuilt(own_wave, group) and own_wave > 1 {
+    if fate is :rebuilt(own_wave, group, _) and own_wave > 1 {
       misses_no_repair(cluster, fates, own_wave - 1)
         and can_rebuild(group, block, cluster, fates, own_wave)
         and not can_rebuild(group, block, cluster, fates, own_wave - 1)

@@ -3,12 +3,12 @@ part of plan
 
 spec fn fits(fates: [Fate], cluster: Cluster) -> Bool {
   fates.size == cluster.blocks.size and every fate in fates {
-    if fate is :rebuilt(wave, group) { wave >= 1 and group < cluster.groups.size }
+    if fate is :rebuilt(wave, group, _) { wave >= 1 and group < cluster.groups.size }
   }
 }
 
 spec fn is_rebuilt_in(wave: Int, block: Int, fates: [Fate]) -> Bool {
-  fates.get(block) is some(:rebuilt(own_wave, _)) and own_wave == wave
+  fates.get(block) is some(:rebuilt(own_wave, _, _)) and own_wave == wave
 }
 
 // The schedule has each rebuilt block below `end`, in its wave and in order, and no other block.
@@ -21,7 +21,7 @@ spec fn is_schedule_up_to(end: Int, schedule: [List<BlockId>], fates: [Fate]) ->
     }
   })
     and every block, fate in fates {
-      if block < end and fate is :rebuilt(wave, _) {
+      if block < end and fate is :rebuilt(wave, _, _) {
         1 <= wave <= schedule.size and any other in schedule[wave - 1] { other == block }
       }
     }
@@ -149,26 +149,30 @@ proof fn no_wave_is_empty(waves: [Wave], cluster: Cluster, fates: [Fate]) {
   }
 }
 
-proof fn cost_follows_the_routes(repair: Repair, cluster: Cluster) {
-  require reads_the_other_members(repair, cluster), repair.block < cluster.blocks.size
-  claim repair.reads.count(source => source.is_cross_rack)
-    == cascade.reads_from_other_racks(repair.group, repair.block, cluster)
+proof fn cost_follows_the_routes(repair: Repair, cluster: Cluster, fates: [Fate]) {
+  require reads_the_other_members(repair, cluster, fates)
+  claim repair.reads.count(source => source.is_cross_rack) == cascade.reads_from_other_racks(
+    repair.group,
+    repair.block,
+    site_of(repair.block, cluster, fates),
+    cluster,
+    fates,
+  )
 
   members = cluster.groups[repair.group].members
-  home = cluster.blocks[repair.block].rack
+  rack = site_of(repair.block, cluster, fates)
   others = members.filter(member => member != repair.block)
   prove every end in 0..=others.size {
-    repair.reads[..end].count(source => source.is_cross_rack) == others[..end].count(
-      member => cluster.blocks.get(member) is some(source) and source.rack != home
-    )
+    repair.reads[..end].count(source => source.is_cross_rack)
+      == others[..end].count(member => site_of(member, cluster, fates) != rack)
   }
 
   prove every end in 0..=members.size {
     members[..end]
         .filter(member => member != repair.block)
-        .count(member => cluster.blocks.get(member) is some(source) and source.rack != home)
+        .count(member => site_of(member, cluster, fates) != rack)
       == members[..end].count(
-        member => cluster.blocks.get(member) is some(source) and source.rack != home
+        member => member != repair.block and site_of(member, cluster, fates) != rack
       )
   }
 }
