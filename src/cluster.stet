@@ -32,6 +32,8 @@ pub data Cluster { racks: List<Rack>, blocks: List<Block>, groups: List<Group> }
 
 pub fn Cluster.rack_of(self, block: BlockId) -> read Rack { @racks[@blocks[block].rack] }
 
+pub fn Cluster.has_spare_lines(self) -> Bool { @racks.any(rack => rack.spare is not none) }
+
 // Returns the groups that each block belongs to.
 pub fn Cluster.groups_by_block(self) -> List<List<GroupId>> {
   claim result.size == @blocks.size

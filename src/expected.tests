@@ -1,7 +1,7 @@
 // What the output should say. This is worked out from the cluster and the fates alone, so that it
 // shares no code with the plan, the wording or the drawing.
 import ./cascade { Fate }
-import ./cluster { BlockId, Cluster, GroupId }
+import ./cluster { BlockId, Cluster, GroupId, RackId }
 
 pub data Step { wave: Int, block: BlockId, group: GroupId, sources: List<BlockId> }
 
@@ -22,8 +22,37 @@ pub fn Expected.new(cluster: Cluster) -> Expected {
 
 pub fn Expected.wave_count(self) -> Int { @steps.last()?.wave else 0 }
 
+// Where the block is once every repair has been made.
+pub fn Expected.last_rack(self, block: BlockId) -> RackId {
+  :rebuilt(_, _, some(move)) = @fates[block] else return @cluster.blocks[block].rack
+  move.rack
+}
+
+pub fn Expected.has_moved(self, block: BlockId) -> Bool {
+  @last_rack(block) != @cluster.blocks[block].rack
+}
+
+// The names of the groups that the step's block crowds.
+pub fn Expected.crowded_groups(self, step: Step) -> List<Text> {
+  if not @has_moved(step.block) { return [] }
+
+  to_come = @steps.filter(other => (other.wave, other.block) >= (step.wave, step.block))
+  neighbors = @blocks_where(block => {
+    @last_rack(block) == @last_rack(step.block) and not to_come.any(other => other.block == block)
+  })
+
+  shared = @groups_of([step.block]).filter(group => @groups_of(neighbors).has(group))
+  shared.map(group => @cluster.groups[group].name)
+}
+
+// Returns none if the rack has no room to show.
+pub fn Expected.room_used(self, id: RackId) -> Text? {
+  if @cluster.racks[id].has_failed { return none }
+  "{@steps.count(step => @last_rack(step.block) == id)} of {try @cluster.racks[id].spare}"
+}
+
 pub fn Expected.is_far(self, step: Step, source: BlockId) -> Bool {
-  @cluster.blocks[source].rack != @cluster.blocks[step.block].rack
+  @last_rack(source) != @last_rack(step.block)
 }
 
 pub fn Expected.is_new_fetch(self, step: Step, source: BlockId) -> Bool {
@@ -55,7 +84,7 @@ pub fn Expected.chip(self, block: BlockId) -> Text {
   "{@short_chip(block)} | {@cluster.racks[@cluster.blocks[block].rack].name}"
 }
 
-// The three sentences at the top of the text and of the picture.
+// The sentences at the top of the text and of the picture.
 pub fn Expected.summary(self) -> List<Text> {
   failed = @cluster.racks.filter(rack => rack.has_failed).map(rack => rack.name)
   failure = if failed.is_empty() {
@@ -72,7 +101,13 @@ pub fn Expected.summary(self) -> List<Text> {
   fetched = Set.of(@steps.flat_map(step => step.sources))
   far = Set.of(@steps.flat_map(step => step.sources.filter(source => @is_far(step, source))))
   totals = "{counted(fetched.size, "block", "blocks")} fetched, {far.size} across racks"
-  [failure, outcome, "{totals} (each block counts once)"]
+  lines: List<Text> = [failure, outcome, "{totals} (each block counts once)"]
+  if @cluster.racks.all(rack => rack.spare is none) { return lines }
+
+  moved = @steps.count(step => @has_moved(step.block))
+  crowded = @steps.count(step => @crowded_groups(step).size > 0)
+  lines
+    + ["Spare room: {moved} moved, {crowded} of them crowded, {@steps.size - moved} with no room"]
 }
 
 pub const stuck_preface: List<Text> = [
@@ -131,7 +166,8 @@ fn Expected.names(self, blocks: [BlockId]) -> Text {
 
 fn Expected.place(self, id: BlockId) -> Text {
   block = @cluster.blocks[id]
-  "  {block.name} in rack {@cluster.racks[block.rack].name}"
+  (own, last) = (@cluster.racks[block.rack].name, @cluster.racks[@last_rack(id)].name)
+  "  {block.name} {if @has_moved(id) { "from rack {own} to" } else { "in" }} rack {last}"
 }
 
 // All that `--text` prints.
@@ -145,8 +181,17 @@ pub fn Expected.report(self) -> Text {
       near = step.sources.filter(source => not far.has(source))
       if not far.is_empty() { lines.push("    from other racks: {@names(far)}") }
       if not near.is_empty() { lines.push("    from the same rack: {@names(near)}") }
+      crowded = @crowded_groups(step)
+      if not crowded.is_empty() { lines.push("    crowds: {crowded.join(" ")}") }
     }
   }
+
+  var rooms = List<Text>()
+  for id, rack in @cluster.racks {
+    if @room_used(id) is some(used) { rooms.push("  rack {rack.name}: {used}") }
+  }
+
+  if not rooms.is_empty() { lines += ["\nSpare room used"] + rooms }
 
   if @fates.has(:stuck) { lines.push("\n" + stuck_preface.join("\n  ")) }
   for index, knot in @knots() {

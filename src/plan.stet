@@ -72,6 +72,22 @@ pub fn Plan.move_of(self, block: BlockId) -> read Move? {
   if @fates[block] is :rebuilt(_, _, some(move)) { move } else { none }
 }
 
+pub fn Plan.moved_count(self) -> Int { @fates.count(fate => fate is :rebuilt(_, _, some(_))) }
+
+pub fn Plan.crowded_count(self) -> Int {
+  @fates.count(fate => fate is :rebuilt(_, _, some(move)) and move.is_crowded())
+}
+
+// Returns the number of blocks that move to each rack.
+pub fn Plan.room_used(self) -> List<Int> {
+  var used = List.filled(@cluster.racks.size, 0)
+  for fate in @fates {
+    if fate is :rebuilt(_, _, some(move)) { used[move.rack] += 1 }
+  }
+
+  used
+}
+
 pub fn Repair.cross_rack_count(self) -> Int { @reads.count(source => source.is_cross_rack) }
 
 pub fn Wave.new_fetch_count(self) -> Int {

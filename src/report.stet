@@ -7,11 +7,14 @@ import ./wording
 
 pub fn text_of(plan: Plan) -> Text {
   var text = "{wording.failure(plan)}\n{wording.outcome(plan)}\n{wording.read_totals(plan)}\n"
+  if wording.spare_totals(plan) is some(totals) { text.add("{totals}\n") }
+
   for wave in plan.waves {
     text.add("\nWave {wave.number}: {wording.wave_totals(wave)}\n")
     for repair in wave.repairs { text.add(repair_lines(plan, repair)) }
   }
 
+  text.add(room_lines(plan))
   if plan.stuck_count() > 0 { text.add(stuck_lines(plan.cluster, plan.leftovers)) }
 
   text
@@ -36,6 +39,17 @@ fn repair_lines(plan: Plan, repair: Repair) -> Text {
   if move is some(made) and made.is_crowded() { text.add("    {wording.crowds(cluster, made)}\n") }
 
   text
+}
+
+fn room_lines(plan: Plan) -> Text {
+  used = plan.room_used()
+  var lines = ""
+  for id, rack in plan.cluster.racks {
+    room = rack.usable_room() else continue
+    lines.add("  rack {rack.name}: {wording.share_of_room(used[id], room)}\n")
+  }
+
+  if lines.is_empty() { "" } else { "\nSpare room used\n{lines}" }
 }
 
 fn stuck_lines(cluster: Cluster, leftovers: Leftovers) -> Text {

@@ -1,5 +1,5 @@
 import ./expected { Expected }
-import ./samples { cluster_of, each_cluster }
+import ./samples { cluster_of, each_cluster, random_cluster_with_room }
 
 test "lists each wave's repairs and what they read" {
   cluster = cluster_of("""
@@ -52,6 +52,21 @@ test "a move gives both racks and the groups that it crowds, and is read from it
     """)
 }
 
+test "a spare line on a failed rack gives the fourth line, but no list of room" {
+  text = text_of(Plan(cluster_of("rack A: a; rack S: s; failed: A; group g: a s; spare A: 5")))
+  expect text.lines()[3] == "Spare room: 0 moved, 0 of them crowded, 1 with no room"
+  expect text.ends_with("  a in rack A, by group g\n    from other racks: s\n")
+}
+
+test "the numbers of spare room have commas" {
+  var input = "rack S: s; failed: A; spare S: 1001"
+  for id in 0..2_003 { input.add("; rack A: b{id}; group g{id}: b{id} s") }
+
+  text = text_of(Plan(cluster_of(input)))
+  expect text.lines()[3] == "Spare room: 1,001 moved, 1,001 of them crowded, 1,002 with no room"
+  expect text.ends_with("\nSpare room used\n  rack S: 1,001 of 1,001\n")
+}
+
 test "says so if nothing failed" {
   expect text_of(Plan(cluster_of("rack A: a"))) == """
     No rack has failed
@@ -86,5 +101,10 @@ test "lists what is stuck, without calling it lost" {
 
 test "every line agrees with the fates" {
   cluster = each_cluster(300)
+  expect text_of(Plan(cluster)) == Expected(cluster).report()
+}
+
+test "every line agrees with the fates when racks have spare room" {
+  cluster = random_cluster_with_room(u64(each(0..300)))
   expect text_of(Plan(cluster)) == Expected(cluster).report()
 }

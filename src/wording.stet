@@ -35,6 +35,19 @@ pub fn read_totals(plan: Plan) -> Text {
   "{blocks(plan.fetched.blocks.size)} fetched, {across_racks} across racks (each block counts once)"
 }
 
+// Returns none if the input has no spare line.
+pub fn spare_totals(plan: Plan) -> Text? {
+  if not plan.cluster.has_spare_lines() { return none }
+
+  moved = plan.moved_count()
+  "Spare room: {moved.with_commas()} moved, {plan.crowded_count().with_commas()} of them crowded, "
+    + "{(plan.rebuilt_count() - moved).with_commas()} with no room"
+}
+
+pub fn share_of_room(used: Int, room: Int) -> Text {
+  "{used.with_commas()} of {room.with_commas()}"
+}
+
 pub fn wave_totals(wave: Wave) -> Text {
   repairs = wave.repairs.size.with_noun("repair", "repairs")
   "{repairs}, {wave.new_fetch_count().with_noun("new fetch", "new fetches")}"
