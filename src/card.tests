@@ -1,9 +1,11 @@
 import ./expected { Expected, Step }
 import ./picture
-import ./samples { each_cluster }
-import ./seeing { boxes, chip_at, chips_where, heading_of, holds, touches, wires }
+import ./samples { cluster_of, each_cluster, random_cluster_with_room }
+import ./seeing {
+  boxes, chip_at, chips_where, expect_nothing_hidden, heading_of, holds, touches, wires, words_in,
+}
 
-// Describes a card by its heading, and by what each wire joins to its parity sign.
+// Describes a card by its heading, its warnings, and what each wire joins to its parity sign.
 fn seen_card(page: Figure, area: Rect) -> Text {
   signs = page.shapes.filter_map(shape => {
     if shape is :parity_sign(sign) and holds(area, sign) { sign } else { none }
@@ -18,23 +20,35 @@ fn seen_card(page: Figure, area: Rect) -> Text {
   }
 
   expect signs.size == 1 and chips_where(page, other => holds(area, other)).size == lines.size
+  for note in boxes(page, [:warning]).filter(other => holds(area, other)) {
+    lines.push("warns {words_in(page, note).replace(" | ", " ")}")
+  }
+
   "{heading_of(page, area)}\n{lines.sorted().join("\n")}"
 }
 
 fn expected_card(truth: Expected, step: Step) -> Text {
-  var lines: List<Text> = ["makes {truth.chip(step.block)}, by rebuilds"]
+  var lines: List<Text> = ["makes {truth.target_chip(step.block)}, by rebuilds"]
   for source in step.sources {
     route = if truth.is_far(step, source) { "cross_rack" } else { "same_rack" }
     again = if truth.is_new_fetch(step, source) { "" } else { "_again" }
     lines.push("reads {truth.chip(source)}, by {route}{again}")
   }
 
+  crowded = truth.crowded_groups(step)
+  if not crowded.is_empty() { lines.push("warns crowds: {crowded.join(" ")}") }
+
   cost = step.sources.count(source => truth.is_far(step, source))
   "{truth.cluster.groups[step.group].name} | {cost} cross-rack\n{lines.sorted().join("\n")}"
 }
 
 test "each wave on the page has its totals and its cards, with every word and wire right" {
-  cluster = each_cluster(200)
+  cluster = if each(false, true) {
+    random_cluster_with_room(u64(each(0..200)))
+  } else {
+    each_cluster(200)
+  }
+
   truth = Expected(cluster)
   page = picture.page_of(Plan(cluster))
   bands = boxes(page, [:band]).sorted_by(band => band.x)
@@ -50,4 +64,14 @@ test "each wave on the page has its totals and its cards, with every word and wi
     expect cards.map(area => seen_card(page, area)).sorted()
       == steps.map(step => expected_card(truth, step)).sorted()
   }
+}
+
+test "a warning of many groups, or of a long name, stays on its card and names them all" {
+  names = List.filled_by(40, id => "group-{id}") + [each("last", "x".repeat(300))]
+  groups = names.map(name => "group {name}: a s").join("; ")
+  page = picture.page_of(Plan(cluster_of("rack A: a; rack S: s; failed: A; spare S: 1; {groups}")))
+  area = boxes(page, [:panel])[0]
+  expect seen_card(page, area).ends_with("\nwarns crowds: {names.join(" ")}")
+  expect area.width < 200 + Font.note.width_of(names[40])
+  expect_nothing_hidden(page)
 }

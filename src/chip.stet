@@ -1,5 +1,6 @@
 // A chip is how a block is drawn, wherever it appears: its name, colored by its fate.
 // The groups in a knot are chips too.
+import ./cascade { rack_holding }
 import ./cluster { BlockId }
 import ./figure { Figure, Skin, box, label }
 import ./plan { Plan }
@@ -16,13 +17,20 @@ pub data Chip {
 
 pub fn Chip.of_block(plan: Plan, block: BlockId) -> Chip {
   name = plan.cluster.blocks[block].name
-  note = plan.cluster.rack_of(block).name
+  note = plan.cluster.racks[rack_holding(block, plan.cluster, plan.fates)].name
   match plan.fates[block] {
     :survived if plan.fetched.blocks.has(block) => Chip { skin: :survivor, name, note }
     :survived => Chip { skin: :unread, name, note }
     :rebuilt(wave, _, _) => Chip { skin: :rebuilt, name, note, wave }
     :stuck => Chip { skin: :stuck, name, note }
   }
+}
+
+// On the card that rebuilds it, a block that moves has both of its racks.
+pub fn Chip.of_target(plan: Plan, block: BlockId) -> Chip {
+  chip = Chip.of_block(plan, block)
+  if plan.move_of(block) is none { return chip }
+  Chip { ..chip, note: "{plan.cluster.rack_of(block).name} → {chip.note}" }
 }
 
 // Returns the least width that holds the chip's text.

@@ -81,7 +81,14 @@ pub fn Expected.short_chip(self, block: BlockId) -> Text {
 }
 
 pub fn Expected.chip(self, block: BlockId) -> Text {
-  "{@short_chip(block)} | {@cluster.racks[@cluster.blocks[block].rack].name}"
+  "{@short_chip(block)} | {@cluster.racks[@last_rack(block)].name}"
+}
+
+// The chip that a block has on the card that rebuilds it.
+pub fn Expected.target_chip(self, block: BlockId) -> Text {
+  if not @has_moved(block) { return @chip(block) }
+  own = @cluster.racks[@cluster.blocks[block].rack].name
+  "{@short_chip(block)} | {own} → {@cluster.racks[@last_rack(block)].name}"
 }
 
 // The sentences at the top of the text and of the picture.

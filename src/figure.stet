@@ -4,7 +4,7 @@ import unicode
 pub data Point { x: Int, y: Int }
 pub data Rect { x: Int, y: Int, width: Int, height: Int }
 
-// The cases of Skin, Font and Stroke are also the classes in style.html.
+// The cases of Skin, Font and Stroke are also the classes in style.html and spare_style.html.
 pub table Skin | corner_radius: Int {
   band         | 12
   panel        | 10
@@ -16,6 +16,7 @@ pub table Skin | corner_radius: Int {
   rebuilt      | 5
   stuck        | 5
   badge        | 8
+  warning      | 3
 }
 
 // A character's advance is a percentage of the size. Names are set in a monospace font so that

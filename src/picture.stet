@@ -36,6 +36,7 @@ fn header(plan: Plan) -> Figure {
   for line in failure { figure.place_below(label(:name, line), 6) }
   figure.place_below(label(:prose, wording.outcome(plan)), 6)
   figure.place_below(label(:prose, wording.read_totals(plan)), 3)
+  if wording.spare_totals(plan) is some(totals) { figure.place_below(label(:prose, totals), 3) }
   figure
 }
 

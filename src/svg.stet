@@ -3,15 +3,20 @@ import markup
 import ./figure { Figure, Shape }
 
 const style: Html = embed "style.html"
+const spare_style: Html = embed "spare_style.html"
 const margin = 32
 
 pub fn document(figure: Figure, title: Str) -> Text {
   width = figure.width + 2 * margin
   height = figure.height + 2 * margin
+
+  // A picture with no spare room has to stay the same file that it was before there was any.
+  has_spare_marks = figure.shapes.any(shape => shape is :box(_, :warning))
+  styles: Html = if has_spare_marks { "{style}{spare_style}" } else { style }
   opening: Html = """
     <svg xmlns="http://www.w3.org/2000/svg" width="{width}" height="{height}" viewBox="0 0 {width} {height}">
     <title>{title}</title>
-    {style}<rect class="page" width="{width}" height="{height}"/>
+    {styles}<rect class="page" width="{width}" height="{height}"/>
     <g transform="translate({margin} {margin})">
 
     """

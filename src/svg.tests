@@ -1,7 +1,7 @@
-import ./figure { Font, Point, Rect, Skin, Stroke }
+import ./figure { Font, Point, Rect, Skin, Stroke, box }
 import ./picture
 import ./plan { Plan }
-import ./samples { cluster_of, random_cluster }
+import ./samples { cluster_of, random_cluster, random_cluster_with_room }
 
 fn between(text: Str, opening: Str, closing: Str) -> Text {
   (_, some(rest)) = text.cut_text(opening) else panic("no {opening} in {text}")
@@ -66,7 +66,8 @@ fn figure_in(file: Str) -> Figure {
 
 // The other tests of the picture look at its figure, and this carries them over to the file.
 test "the file holds the page's shapes, in order and in their places" {
-  plan = Plan(random_cluster(u64(each(0..50))))
+  seed = u64(each(0..50))
+  plan = Plan(if each(false, true) { random_cluster_with_room(seed) } else { random_cluster(seed) })
   expect figure_in(picture.svg_of(plan)) == picture.page_of(plan)
 }
 
@@ -75,10 +76,12 @@ test "a name that looks like markup reads back as it was" {
   expect figure_in(picture.svg_of(plan)) == picture.page_of(plan)
 }
 
-// Returns the value that the file's style sheet gives to a class, where the last rule wins.
+// Returns the value that a class has in a file that uses it, where the last rule wins.
 fn style_of(class: Str, property: Str) -> Text? {
+  drawn = if Skin.from_name(class) is some(skin) { box(skin, 1, 1) } else { Figure {} }
+  sheets = between(document(drawn, ""), "</title>\n", "<rect class=\"page\"")
   var value: Text? = none
-  for rule in between(document(Figure {}, ""), "<style>\n", "</style>").lines() {
+  for rule in sheets.lines().filter(line => line != "<style>" and line != "</style>") {
     selectors = between(rule, " ", "\{").split(',').map(selector => copy selector.trim())
     for declaration in between(rule, "\{", "}").split(';') {
       (name, given) = declaration.trim().cut_text(": ")

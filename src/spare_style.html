@@ -1,0 +1,3 @@
+<style>
+  .warning { fill: #fff3c4; stroke: #b58500 }
+</style>
