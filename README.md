@@ -19,6 +19,7 @@ The input is a file, or `-` for standard input, with these lines in any order:
     rack B: b1
     group g: a1 b1     # any one member can be rebuilt from all the others
     group h: a1 a2
+    spare B: 5         # room for 5 more blocks, if any are to move
     failed: A
 
 An input with no racks is refused, and so are two racks whose names differ only in the case of A to
@@ -42,8 +43,32 @@ with 2 for a wrong option or a file that can't be read, and with 3 if the output
 - **Knots** join each stuck block to its groups. They're stuck under this method only. Solving
   several groups together, or another copy, may still recover them.
 
-A block is rebuilt in its own rack, so a read from any other rack is a cross-rack read. NOTES.md
-has this and the other choices that the spec left open.
+A read is cross-rack if its block is outside the rack where the repair is made. NOTES.md has the
+choices that the spec left open.
+
+## Rebuilding onto live racks
+With spare lines, repairs needn't wait for the failed rack to be replaced. Each block moves to the
+live rack with room left that holds the fewest members of its groups. Ties go to the fewest
+cross-rack reads, then the most room left, then the first rack. Once the room runs out, or if there
+is none, a block is rebuilt in its own rack. In examples/spare-room.txt, rack A fails with five
+blocks, and the others have room for four:
+
+    spare B: 1
+    spare C: 2
+    spare E: 1
+
+![Four blocks move, two of them crowded, and one has no room](examples/spare-room.svg)
+
+- **A move's card** gives the old and new racks, as `A → C`. A later card gives just the new one.
+- **A yellow warning** names the groups that the move crowds. They already had a member in the new
+  rack, so if that rack fails, each will miss two or more at once.
+- **Under Racks,** a moved block is in its new rack, and a dotted outline marks where it was.
+
+With `--text`, a move reads:
+
+    a2 from rack A to rack C, by group g2
+      from other racks: b2 d1
+      crowds: g4
 
 ## What's proved, and what's tested
 These are proved:

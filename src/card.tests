@@ -1,6 +1,6 @@
 import ./expected { Expected, Step }
 import ./picture
-import ./samples { cluster_of, each_cluster, random_cluster_with_room }
+import ./samples { cluster_of, each_cluster }
 import ./seeing {
   boxes, chip_at, chips_where, expect_nothing_hidden, heading_of, holds, touches, wires, words_in,
 }
@@ -43,12 +43,7 @@ fn expected_card(truth: Expected, step: Step) -> Text {
 }
 
 test "each wave on the page has its totals and its cards, with every word and wire right" {
-  cluster = if each(false, true) {
-    random_cluster_with_room(u64(each(0..200)))
-  } else {
-    each_cluster(200)
-  }
-
+  cluster = each_cluster(200)
   truth = Expected(cluster)
   page = picture.page_of(Plan(cluster))
   bands = boxes(page, [:band]).sorted_by(band => band.x)

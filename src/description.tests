@@ -1,6 +1,6 @@
 import tasks
 import unicode
-import ./samples { description_of, each_cluster, random_cluster_with_room }
+import ./samples { description_of, each_cluster }
 
 const sample = "rack A: a1 a2\nrack B: b1\ngroup g: a1 b1\nfailed: A\n"
 
@@ -29,11 +29,6 @@ test "the same cluster can be written in several ways" {
 
 test "any cluster that is written out reads back the same" {
   cluster = each_cluster(300)
-  expect parse(description_of(cluster)) == cluster
-}
-
-test "spare room reads back the same" {
-  cluster = random_cluster_with_room(u64(each(0..100)))
   expect parse(description_of(cluster)) == cluster
 }
 

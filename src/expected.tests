@@ -91,6 +91,23 @@ pub fn Expected.target_chip(self, block: BlockId) -> Text {
   "{@short_chip(block)} | {own} → {@cluster.racks[@last_rack(block)].name}"
 }
 
+// The chips in a rack's panel.
+pub fn Expected.rack_chips(self, id: RackId) -> List<Text> {
+  var chips = List<Text>()
+  for block_id, block in @cluster.blocks {
+    last = @last_rack(block_id)
+    match (block.rack == id, last == id) {
+      (true, true) => chips.push(@short_chip(block_id))
+      (true, false) => chips.push("gone: {block.name} | to {@cluster.racks[last].name}")
+      (false, true) =>
+        chips.push("{@short_chip(block_id)} | from {@cluster.racks[block.rack].name}")
+      (false, false) => {}
+    }
+  }
+
+  chips
+}
+
 // The sentences at the top of the text and of the picture.
 pub fn Expected.summary(self) -> List<Text> {
   failed = @cluster.racks.filter(rack => rack.has_failed).map(rack => rack.name)

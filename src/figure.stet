@@ -15,6 +15,7 @@ pub table Skin | corner_radius: Int {
   survivor     | 5
   rebuilt      | 5
   stuck        | 5
+  gone         | 5
   badge        | 8
   warning      | 3
 }

@@ -20,7 +20,7 @@ test "the racks show each block by its fate" {
   expect boxes(figure, [skin]).flat_map(area => names_in(figure, area)).join(" ") == names
 }
 
-test "the page has a panel for each rack, which says if it failed and holds just its blocks" {
+test "the page has a panel for each rack, with its failure or its room, and just its blocks" {
   cluster = each_cluster(200)
   truth = Expected(cluster)
   page = page_of(Plan(cluster))
@@ -31,13 +31,11 @@ test "the page has a panel for each rack, which says if it failed and holds just
 
   expect panels.size == cluster.racks.size
   for id, rack in cluster.racks {
+    room = if truth.room_used(id) is some(used) { " | Spare room used: {used}" } else { "" }
     expect heading_of(page, panels[id])
-      == rack.name + if rack.has_failed { " (failed)" } else { "" }
+      == rack.name + (if rack.has_failed { " (failed)" } else { "" }) + room
     expect boxes(page, [:failed_panel]).has(panels[id]) == rack.has_failed
-
-    blocks = truth.blocks_where(block => cluster.blocks[block].rack == id)
-    expect chips_where(page, area => holds(panels[id], area))
-      == blocks.map(block => truth.short_chip(block))
+    expect chips_where(page, area => holds(panels[id], area)) == truth.rack_chips(id)
   }
 }
 
@@ -58,10 +56,13 @@ const wire_meanings: List<Text> = [
   "unlocks a repair in the next wave",
 ]
 
+const crowding_meaning = "these already had a member in the new rack"
+
 test "the page gives the totals, and says what stuck means if any block is stuck" {
   cluster = each_cluster(200)
   truth = Expected(cluster)
   var words = truth.summary() + wire_meanings
+  if cluster.racks.any(rack => rack.spare is not none) { words.push(crowding_meaning) }
   if truth.fates.has(:stuck) { words += stuck_preface }
   words.push("Racks")
 
@@ -95,6 +96,16 @@ test "the legend puts each meaning beside its color or its wire" {
   }
 }
 
+test "the legend explains the marks of spare room" {
+  figure = spare_legend()
+  expect chips_where(figure, _ => true)
+    == ["rebuilt: 1 | moved | old rack → new rack", "gone: gone | to its new rack"]
+
+  mark = boxes(figure, [:warning])[0]
+  expect words_in(figure, Rect { ..mark, width: min_width })
+    == "crowds: groups | {crowding_meaning}"
+}
+
 test "nothing on the page is hidden or cut off" {
   expect_nothing_hidden(page_of(Plan(each_cluster(200))))
 }
@@ -105,6 +116,7 @@ test "long names, wide characters and empty clusters fit too" {
     "rack A:",
     "rack A:; failed: A",
     "rack {long}: a {long} 磁盘; rack S: s; failed: {long}; group {long}: {long} s; group 组: a 磁盘",
+    "rack 架: a; rack {long}: s; failed: 架; group 组: a s; spare {long}: 1000000000",
   )
 
   expect_nothing_hidden(page_of(Plan(cluster_of(text))))

@@ -1,5 +1,5 @@
 import ./expected { Expected }
-import ./samples { cluster_of, each_cluster, random_cluster_with_room }
+import ./samples { cluster_of, each_cluster }
 
 test "lists each wave's repairs and what they read" {
   cluster = cluster_of("""
@@ -101,10 +101,5 @@ test "lists what is stuck, without calling it lost" {
 
 test "every line agrees with the fates" {
   cluster = each_cluster(300)
-  expect text_of(Plan(cluster)) == Expected(cluster).report()
-}
-
-test "every line agrees with the fates when racks have spare room" {
-  cluster = random_cluster_with_room(u64(each(0..300)))
   expect text_of(Plan(cluster)) == Expected(cluster).report()
 }

@@ -50,13 +50,18 @@ const edge_cases = [
   "rack A: a; rack B: b; failed: A B; group g: a b",         // Nothing has survived.
   "rack A: a b c d; failed: A; group g: a b; group h: d c",  // There are two knots.
   "rack A: a b c; rack S: s; failed: A; group f: a s; group g: a b; group h: a b c",
+  "rack A:; spare A: 0",
+  "rack A: a; rack S: s; failed: A; group g: a s; spare A: 1",  // Only a failed rack has room.
+  "rack A: a; rack E:; failed: A; spare E: 1",                  // Only a stuck block could use it.
 ]
 
-// Runs the rest of the test on each edge case, and on this many random clusters.
+// Runs the rest of the test on each edge case, and on this many random clusters, with and
+// without spare room.
 pub fn each_cluster(random_count: Int) -> Cluster {
   index = each(0..edge_cases.size + random_count)
   if index < edge_cases.size { return cluster_of(edge_cases[index]) }
-  random_cluster(u64(index - edge_cases.size))
+  seed = u64(index - edge_cases.size)
+  if each(false, true) { random_cluster_with_room(seed) } else { random_cluster(seed) }
 }
 
 // Writes a cluster out, with its other lines ahead of the racks that they refer to.

@@ -50,7 +50,7 @@ pub fn wires(figure: Figure, strokes: [Stroke]) -> List<(Point, Point)> {
   })
 }
 
-const chip_skins: List<Skin> = [:survivor, :unread, :rebuilt, :stuck, :group]
+const chip_skins: List<Skin> = [:survivor, :unread, :rebuilt, :stuck, :gone, :group]
 
 fn chips(figure: Figure) -> List<Rect> { boxes(figure, chip_skins) }
 

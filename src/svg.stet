@@ -11,7 +11,7 @@ pub fn document(figure: Figure, title: Str) -> Text {
   height = figure.height + 2 * margin
 
   // A picture with no spare room has to stay the same file that it was before there was any.
-  has_spare_marks = figure.shapes.any(shape => shape is :box(_, :warning))
+  has_spare_marks = figure.shapes.any(shape => shape is :box(_, :gone | :warning))
   styles: Html = if has_spare_marks { "{style}{spare_style}" } else { style }
   opening: Html = """
     <svg xmlns="http://www.w3.org/2000/svg" width="{width}" height="{height}" viewBox="0 0 {width} {height}">
