@@ -1,6 +1,7 @@
 #!/usr/bin/env python3
 # Checks that $PROGRAM's time follows the size of its input, and not its shape. Each case is compared
 # with a plain chain of as many blocks, by processor time, so a slow or busy machine doesn't matter.
+# Time may also grow with the number of racks that have room, so these cases have only a few.
 import os
 import resource
 import subprocess
@@ -14,6 +15,9 @@ CHAIN = f"rack A: {' '.join(BLOCKS)}\nrack S: s\nfailed: A\ngroup first: s b0\n"
 )
 CHAIN_OUTCOME = "200,000 rebuilt in 200,000 waves"
 RACKS = "".join(f"rack r{i}: b{i}\n" for i in range(N))
+ROOM = f"spare S: {N}\n" + "".join(f"rack t{i}:\nspare t{i}: {N}\n" for i in range(3))
+ALL_MOVED = "200,000 moved"
+NO_ROOM = ["", "spare r{0}: 0\n", "spare r{0}: 9\nfailed: r{0}\n"]
 
 
 def seconds_for(text, outcome, options=()):
@@ -56,6 +60,15 @@ CASES = {
     "one block in many groups": (
         CHAIN + "".join(group(f"h{block}", [BLOCKS[-1], block]) for block in BLOCKS[:-1]),
         "200,000 rebuilt",
+    ),
+    "moves, with a wide group": (CHAIN + ROOM + group("all", BLOCKS), ALL_MOVED),
+    "moves, with one block in many groups": (
+        CHAIN + ROOM + "".join(group(f"h{block}", [BLOCKS[-1], block]) for block in BLOCKS[:-1]),
+        ALL_MOVED,
+    ),
+    "moves, with many racks that have no room to use": (
+        CHAIN + ROOM + "".join(f"rack r{i}: c{i}\n" + NO_ROOM[i % 3].format(i) for i in range(N)),
+        ALL_MOVED,
     ),
 }
 

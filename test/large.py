@@ -44,6 +44,14 @@ check(
     N,
 )
 check(
+    "one long chain in one more group, with room for most of it in 100 racks",
+    f"group first: s b0\n{links(N - 1)}group all: {BLOCKS}\n"
+    + "".join(f"rack t{i}:\nspare t{i}: 400\n" for i in range(100)),
+    "50,000 rebuilt in 50,000 waves, 0 stuck",
+    "Spare room: 40,000 moved, 39,900 of them crowded, 10,000 with no room",
+    N,
+)
+check(
     "one long knot",
     links(N - 1),
     "0 rebuilt in 0 waves, 50,000 stuck",
