@@ -10,6 +10,8 @@ pub type Fate = survived | rebuilt(wave: Int, group: GroupId, move: Move?) | stu
 
 // Returns the rack that a block is read from, which for a rebuilt one is where its repair is made.
 pub fn rack_holding(block: BlockId, cluster: Cluster, fates: [Fate]) -> RackId {
+  claim result == site_of(block, cluster, fates)
+
   if fates[block] is :rebuilt(_, _, some(move)) { move.rack } else { cluster.blocks[block].rack }
 }
 
@@ -87,9 +89,15 @@ fn run_wave(
   edit margins: [Margins],
 ) -> List<BlockId> {
   proved require fates.size == cluster.blocks.size and margins.size == cluster.groups.size
+  proved require spares.fits(cluster) and groups_of.size == cluster.blocks.size
+  proved require every held in groups_of {
+    every group in held { group < cluster.groups.size }
+  }
+
   proved require has_every_usable_group(groups, cluster, fates, wave)
   proved require every group in groups { group < cluster.groups.size }
   claim never panics
+  claim spares.fits(cluster)
   claim is_next_wave(wave, cluster, old fates, fates)
   claim every block in 0..fates.size { fates[block] == (old fates)[block] or result.has(block) }
   claim every block in result {
@@ -111,6 +119,7 @@ fn run_wave(
     move = spares.take_place(groups_of[block], offers[block], cluster)
     rack = move?.rack else cluster.blocks[block].rack
     group = cheapest(offers[block], block, rack, cluster, fates, fetched)
+    proof costs_are_settled(wave, cluster, old fates, fates)
     prove is_best_group(group, block, rack, cluster, old fates, wave)
     fates[block] = :rebuilt(wave, group, move)
     fetched.extend(cluster.groups[group].members.filter(member => member != block))

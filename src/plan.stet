@@ -176,6 +176,7 @@ fn repair_of(
   earlier: ProofOnly<List<Read>>,
 ) -> Repair {
   proved require has_seen(seen, earlier)
+  proved require fates.size == cluster.blocks.size
   proved require block < cluster.blocks.size and group < cluster.groups.size
   claim result.block == block and result.group == group
   claim reads_the_other_members(result, cluster, fates)
@@ -195,6 +196,7 @@ fn repair_of(
 }
 
 fn fetched_by(cluster: Cluster, fates: [Fate]) -> Fetched {
+  proved require fates.size == cluster.blocks.size
   claim holds_what_is_read(result, cluster, fates)
 
   var fetched = Fetched {}

@@ -15,9 +15,23 @@ pub type Spares {
   // How many of each group's members each rack holds. It's only kept for racks that had room.
   held: List<Map<RackId, Int>>,
 }
+  claim every _, room in @room_left { room > 0 }
+  claim every counts in @held {
+    every _, count in counts { count >= 0 }
+  }
+
+pub spec fn Spares.fits(self, cluster: Cluster) -> Bool { @held.size == cluster.groups.size }
 
 // `groups_of` has the groups of each block.
 pub fn Spares.new(cluster: Cluster, groups_of: [List<GroupId>]) -> Spares {
+  proved require groups_of.size == cluster.blocks.size
+  proved require every groups in groups_of {
+    every group in groups { group < cluster.groups.size }
+  }
+
+  claim never panics
+  claim result.fits(cluster)
+
   var room_left = Map<RackId, Int>()
   for id, rack in cluster.racks {
     if rack.usable_room() is some(room) and room > 0 { room_left[id] = room }
@@ -39,11 +53,16 @@ pub fn Spares.take_place(
   usable: [GroupId],
   cluster: Cluster,
 ) -> Move? {
+  proved require @fits(cluster)
+  proved require every group in groups { group < cluster.groups.size }
+  proved require every group in usable { group < cluster.groups.size }
+  claim never panics
+  claim @fits(cluster)
+
   rack = try @best_rack(groups, usable, cluster)
   crowds = groups.filter(group => @members_in(rack, group) > 0)
   count_member(edit @held, groups, rack)
-  @room_left[rack] -= 1
-  if @room_left[rack] == 0 { @room_left.swap_remove(rack) }
+  if @room_left[rack] == 1 { @room_left.swap_remove(rack) } else { @room_left[rack] -= 1 }
   Move { rack, crowds }
 }
 
@@ -55,8 +74,9 @@ fn Spares.best_rack(self, groups: [GroupId], usable: [GroupId], cluster: Cluster
   })
 }
 
-fn Spares.crowding(self, rack: RackId, groups: [GroupId]) -> Int {
-  groups.sum(group => @members_in(rack, group))
+// The sum is wide so that it can be proved never to overflow.
+fn Spares.crowding(self, rack: RackId, groups: [GroupId]) -> i128 {
+  groups.sum(group => i128(@members_in(rack, group)))
 }
 
 // A repair reads every member but the missing one, and only those outside the rack are counted.

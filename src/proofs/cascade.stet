@@ -47,6 +47,25 @@ spec fn is_next_wave(wave: Int, cluster: Cluster, before: [Fate], after: [Fate])
   }
 }
 
+// A block that a wave can read is already in its last rack, so nothing that happens from then on
+// changes what that wave's repairs cost.
+proof fn costs_are_settled(wave: Int, cluster: Cluster, before: [Fate], after: [Fate]) {
+  require after.size == before.size and every block in 0..after.size {
+    after[block] == before[block] or is_missing(block, before, wave)
+  }
+
+  claim every group: Int {
+    every block: Int {
+      every rack: Int {
+        if can_rebuild(group, block, cluster, before, wave) {
+          reads_from_other_racks(group, block, rack, cluster, before)
+            == reads_from_other_racks(group, block, rack, cluster, after)
+        }
+      }
+    }
+  }
+}
+
 proof fn wave_keeps_the_rules(
   wave: Int,
   cluster: Cluster,
@@ -68,6 +87,16 @@ proof fn wave_keeps_the_rules(
         can_rebuild(group, block, cluster, before, earlier)
           == can_rebuild(group, block, cluster, after, earlier)
       }
+    }
+  }
+
+  prove every block, fate in after {
+    if fate is :rebuilt(own_wave, group, _) {
+      is_best_group(group, block, site_of(block, cluster, after), cluster, after, own_wave)
+    }
+  } by {
+    if after[block] is :rebuilt(own_wave, _, _) {
+      costs_are_settled(own_wave, cluster, before, after)
     }
   }
 }
