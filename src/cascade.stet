@@ -1,8 +1,11 @@
 // Decides which missing blocks are rebuilt, in which wave, in which rack and from which group.
 part rules, proofs/cascade
 
-import ./cluster { BlockId, Cluster, GroupId, RackId }
-import ./spares { Move, Spares }
+import ./cluster { BlockId, Cluster, GroupId, RackId, groups_with }
+import ./spares {
+  Move, Spares, agree_after_repair, agree_at_first, agreement_keeps_the_rules, is_turn_of,
+  is_yet_to_choose, keeps_within_the_room, moves_avoid_crowding,
+}
 
 // Waves count from 1. A block is `stuck` until a wave rebuilds it, in its own rack unless it has
 // a move.
@@ -32,6 +35,8 @@ pub fn fates_of(cluster: Cluster) -> List<Fate> {
   claim repairs_use_best_groups(cluster, result)
   claim stuck_blocks_hold_each_other(cluster, result)
   claim leaves_no_gap(result)
+  claim keeps_within_the_room(cluster, result)
+  claim moves_avoid_crowding(cluster, result)
   claim every wave: Int {
     if wave >= 1 { misses_no_repair(cluster, result, wave) }
   }
@@ -48,7 +53,9 @@ pub fn fates_of(cluster: Cluster) -> List<Fate> {
 
   var margins = List.filled(cluster.groups.size, Margins {})
   var spares = Spares(cluster, groups_of), fetched = Set<BlockId>(), wave = 1
+  proof agree_at_first(spares, cluster, fates)
   while not changed.is_empty() {
+    invariant spares.agrees_with(cluster, fates)
     invariant is_ready_for(wave, cluster, fates, changed)
     invariant every group in changed { group < cluster.groups.size }
     invariant wave + waves_left(fates, changed) <= fates.size + 2
@@ -72,6 +79,7 @@ pub fn fates_of(cluster: Cluster) -> List<Fate> {
     wave += 1
   }
 
+  proof agreement_keeps_the_rules(spares, cluster, fates)
   proof later_waves_are_empty(wave, cluster, fates, changed)
   proof waves_follow_each_other(wave, cluster, fates, changed)
   fates
@@ -94,10 +102,13 @@ fn run_wave(
     every group in held { group < cluster.groups.size }
   }
 
+  proved require every block, held in groups_of { held == groups_with(block, cluster) }
+  proved require spares.agrees_with(cluster, fates)
+  proved require ends_before(wave, fates) and only_failed_racks_are_missing(cluster, fates)
   proved require has_every_usable_group(groups, cluster, fates, wave)
   proved require every group in groups { group < cluster.groups.size }
   claim never panics
-  claim spares.fits(cluster)
+  claim spares.fits(cluster) and spares.agrees_with(cluster, fates)
   claim is_next_wave(wave, cluster, old fates, fates)
   claim every block in 0..fates.size { fates[block] == (old fates)[block] or result.has(block) }
   claim every block in result {
@@ -106,7 +117,18 @@ fn run_wave(
 
   offers = offers_in(wave, cluster, fates, groups, edit margins)
   blocks = offers.keys().sorted()
+  prove every at, block in blocks {
+    every earlier in 0..at { blocks[earlier] < block }
+  }
+
+  prove every group in 0..cluster.groups.size {
+    every block in 0..fates.size {
+      if can_rebuild(group, block, cluster, fates, wave) { blocks.has(block) }
+    }
+  }
+
   for at, block in blocks {
+    invariant spares.agrees_with(cluster, fates)
     invariant every other in 0..fates.size {
       if blocks[..at].has(other) {
         is_best_repair(fates[other], other, cluster, old fates, wave)
@@ -116,12 +138,23 @@ fn run_wave(
     }
 
     prove offers.has(block)
+    prove is_turn_of(block, wave, cluster, fates)
+    spec (spares_before, fates_before) = (spares, fates)
     move = spares.take_place(groups_of[block], offers[block], cluster)
     rack = move?.rack else cluster.blocks[block].rack
     group = cheapest(offers[block], block, rack, cluster, fates, fetched)
     proof costs_are_settled(wave, cluster, old fates, fates)
     prove is_best_group(group, block, rack, cluster, old fates, wave)
     fates[block] = :rebuilt(wave, group, move)
+    proof agree_after_repair(
+      spares_before,
+      spares,
+      groups_of[block],
+      block,
+      fates[block],
+      cluster,
+      fates_before,
+    )
     fetched.extend(cluster.groups[group].members.filter(member => member != block))
   }
 

@@ -34,6 +34,14 @@ pub fn Cluster.rack_of(self, block: BlockId) -> read Rack { @racks[@blocks[block
 
 pub fn Cluster.has_spare_lines(self) -> Bool { @racks.any(rack => rack.spare is not none) }
 
+pub spec fn is_member(block: Int, group: Int, cluster: Cluster) -> Bool {
+  cluster.groups.get(group) is some(listed) and any member in listed.members { member == block }
+}
+
+pub spec fn groups_with(block: Int, cluster: Cluster) -> [Int] {
+  range_list(0, cluster.groups.size).filter(group => is_member(block, group, cluster))
+}
+
 // Returns the groups that each block belongs to.
 pub fn Cluster.groups_by_block(self) -> List<List<GroupId>> {
   claim result.size == @blocks.size
@@ -45,9 +53,23 @@ pub fn Cluster.groups_by_block(self) -> List<List<GroupId>> {
     every id in held { id < @groups.size }
   }
 
+  claim every block, held in result { held == groups_with(block, self) }
+
   var groups_of = List.filled(@blocks.size, List<GroupId>())
   for id, group in @groups {
-    for member in group.members { groups_of[member].push(id) }
+    invariant every block, held in groups_of {
+      held == range_list(0, id).filter(other => is_member(block, other, self))
+    }
+
+    spec before = groups_of
+    for at, member in group.members {
+      invariant every block, held in groups_of {
+        held == if group.members[..at].has(block) { before[block] + [id] } else { before[block] }
+      }
+
+      // The parser refuses a member that is listed twice, but a Cluster could hold one.
+      if groups_of[member].last() != id { groups_of[member].push(id) }
+    }
   }
 
   groups_of

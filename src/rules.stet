@@ -107,6 +107,8 @@ pub spec fn keeps_the_rules(cluster: Cluster, fates: [Fate]) -> Bool {
   only_failed_racks_are_missing(cluster, fates)
     and repairs_use_best_groups(cluster, fates)
     and stuck_blocks_hold_each_other(cluster, fates)
+    and keeps_within_the_room(cluster, fates)
+    and moves_avoid_crowding(cluster, fates)
     and every wave: Int {
       if wave >= 1 { misses_no_repair(cluster, fates, wave) }
     }

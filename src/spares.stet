@@ -1,5 +1,8 @@
 // Chooses the live rack that a rebuilt block moves to, and keeps count of the room that is left.
-import ./cluster { Cluster, GroupId, RackId }
+part spare_rules, proofs/spares
+
+import ./cascade { Fate, site_of }
+import ./cluster { BlockId, Cluster, GroupId, RackId, groups_with, is_member }
 
 pub data Move {
   rack: RackId,
@@ -29,8 +32,9 @@ pub fn Spares.new(cluster: Cluster, groups_of: [List<GroupId>]) -> Spares {
     every group in groups { group < cluster.groups.size }
   }
 
+  proved require every block, groups in groups_of { groups == groups_with(block, cluster) }
   claim never panics
-  claim result.fits(cluster)
+  claim result.fits(cluster) and result.is_unused(cluster)
 
   var room_left = Map<RackId, Int>()
   for id, rack in cluster.racks {
@@ -39,6 +43,12 @@ pub fn Spares.new(cluster: Cluster, groups_of: [List<GroupId>]) -> Spares {
 
   var held = List.filled(cluster.groups.size, Map<RackId, Int>())
   for id, block in cluster.blocks {
+    invariant every rack, _ in room_left {
+      every group, counts in held {
+        (counts.get(rack) else 0) == first_members(id, rack, group, cluster)
+      }
+    }
+
     if room_left.has(block.rack) { count_member(edit held, groups_of[id], block.rack) }
   }
 
@@ -56,8 +66,9 @@ pub fn Spares.take_place(
   proved require @fits(cluster)
   proved require every group in groups { group < cluster.groups.size }
   proved require every group in usable { group < cluster.groups.size }
+  proved require groups.all_distinct(group => group)
   claim never panics
-  claim @fits(cluster)
+  claim @fits(cluster) and is_place_taken(old self, self, groups, result)
 
   rack = try @best_rack(groups, usable, cluster)
   crowds = groups.filter(group => @members_in(rack, group) > 0)
@@ -68,6 +79,13 @@ pub fn Spares.take_place(
 
 // Prefers the least crowding, then the fewest cross-rack reads, the most room and the first rack.
 fn Spares.best_rack(self, groups: [GroupId], usable: [GroupId], cluster: Cluster) -> RackId? {
+  proved require @fits(cluster)
+  proved require every group in groups { group < cluster.groups.size }
+  proved require every group in usable { group < cluster.groups.size }
+  claim never panics
+  claim (result is none) == @room_left.is_empty()
+  claim if result is some(best) { @has_least_crowding(best, groups) }
+
   racks = @room_left.keys()
   racks.min_by(rack => {
     (@crowding(rack, groups), @fewest_reads(rack, usable, cluster), -@room_left[rack], rack)
@@ -76,11 +94,18 @@ fn Spares.best_rack(self, groups: [GroupId], usable: [GroupId], cluster: Cluster
 
 // The sum is wide so that it can be proved never to overflow.
 fn Spares.crowding(self, rack: RackId, groups: [GroupId]) -> i128 {
+  proved require every group in groups { group < @held.size }
+  claim never panics
+  claim result == @crowding_in(rack, groups)
+
   groups.sum(group => i128(@members_in(rack, group)))
 }
 
 // A repair reads every member but the missing one, and only those outside the rack are counted.
 fn Spares.fewest_reads(self, rack: RackId, usable: [GroupId], cluster: Cluster) -> Int {
+  proved require @fits(cluster), every group in usable { group < cluster.groups.size }
+  claim never panics
+
   var fewest = Int.max_value()
   for group in usable {
     fewest = min(fewest, cluster.groups[group].members.size - 1 - @members_in(rack, group))
@@ -92,5 +117,19 @@ fn Spares.fewest_reads(self, rack: RackId, usable: [GroupId], cluster: Cluster) 
 fn Spares.members_in(self, rack: RackId, group: GroupId) -> Int { @held[group].get(rack) else 0 }
 
 fn count_member(edit held: [Map<RackId, Int>], groups: [GroupId], rack: RackId) {
+  proved require groups.all_distinct(group => group)
+  proved require every group in groups { group < held.size }
+  claim never panics
+  claim every group, counts in held {
+    every other: RackId {
+      counts.get(other)
+        == if other == rack and groups.has(group) {
+          min(((old held)[group].get(other) else 0) + 1, Int.max_value())
+        } else {
+          (old held)[group].get(other)
+        }
+    }
+  }
+
   for group in groups { held[group].increment(rack) }
 }
