@@ -89,6 +89,13 @@ pub spec fn is_with_failed(after: Cluster, before: Cluster, names: [Text]) -> Bo
     }
 }
 
+pub spec fn differ_only_in_room(a: Cluster, b: Cluster) -> Bool {
+  a.blocks == b.blocks
+    and a.groups == b.groups
+    and a.racks.size == b.racks.size
+    and every id, rack in a.racks { rack.has_failed == b.racks[id].has_failed }
+}
+
 // Makes these the racks that have failed, in place of any others.
 pub fn Cluster.set_failed(edit self, names: [Text]) {
   claim succeeds == every name in names {

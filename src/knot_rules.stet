@@ -86,3 +86,7 @@ pub spec fn is_one_piece(knot: Knot, cluster: Cluster, fates: [Fate]) -> Bool {
     }
   }
 }
+
+pub spec fn have_the_same_blocks(a: Knot, b: Knot) -> Bool {
+  every block: BlockId { a.blocks.has(block) == b.blocks.has(block) }
+}

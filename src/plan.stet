@@ -2,7 +2,7 @@
 part plan_rules, proofs/plan
 
 import ./cascade { Fate, rack_holding, site_of }
-import ./cluster { BlockId, Cluster, GroupId }
+import ./cluster { BlockId, Cluster, GroupId, differ_only_in_room }
 import ./knots { Leftovers }
 import ./spares { Move }
 

@@ -137,3 +137,35 @@ pub proof fn no_order_frees_a_stuck_block(cluster: Cluster, order: [BlockId]) {
     first_steps_avoid_stuck_blocks(cluster, fates, order, order.size)
   }
 }
+
+// Each block survives in both, is stuck in both, or is rebuilt in the same wave in both.
+pub spec fn have_the_same_waves(a: [Fate], b: [Fate]) -> Bool {
+  a.size == b.size and every block, fate in a {
+    if fate is :rebuilt(wave, _, _) {
+      b[block] is :rebuilt(other_wave, _, _) and other_wave == wave
+    } else {
+      b[block] == fate
+    }
+  }
+}
+
+pub proof fn room_changes_no_wave(a: Cluster, in_a: [Fate], b: Cluster, in_b: [Fate]) {
+  require differ_only_in_room(a, b), keeps_the_rules(a, in_a), keeps_the_rules(b, in_b)
+  claim have_the_same_waves(in_a, in_b)
+
+  prove every wave: Int {
+    if wave >= 1 { are_missing_alike(in_a, in_b, wave) }
+  } by {
+    if wave >= 1 { waves_begin_alike(wave, a, in_a, b, in_b) }
+  }
+
+  prove every fate in in_a {
+    if fate is :rebuilt(wave, _, _) {
+      are_missing_alike(in_a, in_b, wave) and are_missing_alike(in_a, in_b, wave + 1)
+    }
+  }
+
+  prove every fate in in_b {
+    if fate is :rebuilt(wave, _, _) { are_missing_alike(in_a, in_b, wave + 1) }
+  }
+}

@@ -163,3 +163,23 @@ proof fn first_steps_avoid_stuck_blocks(
     first_steps_avoid_stuck_blocks(cluster, fates, order, count - 1)
   }
 }
+
+spec fn are_missing_alike(a: [Fate], b: [Fate], wave: Int) -> Bool {
+  every block: Int { is_missing(block, a, wave) == is_missing(block, b, wave) }
+}
+
+proof fn waves_begin_alike(wave: Int, a: Cluster, in_a: [Fate], b: Cluster, in_b: [Fate]) {
+  require differ_only_in_room(a, b), keeps_the_rules(a, in_a), keeps_the_rules(b, in_b), wave >= 1
+  claim are_missing_alike(in_a, in_b, wave)
+
+  if wave > 1 {
+    waves_begin_alike(wave - 1, a, in_a, b, in_b)
+    prove every group: Int {
+      every block: Int {
+        can_rebuild(group, block, a, in_a, wave - 1) == can_rebuild(group, block, b, in_b, wave - 1)
+      }
+    }
+
+    prove misses_no_repair(a, in_a, wave - 1) and misses_no_repair(b, in_b, wave - 1)
+  }
+}

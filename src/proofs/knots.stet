@@ -176,3 +176,58 @@ proof fn knots_are_in_one_piece(
     if cuts_no_group(side, cluster, fates) { cuts_no_binding(side, bindings) }
   }
 }
+
+spec fn are_stuck_alike(a: Cluster, in_a: [Fate], b: Cluster, in_b: [Fate]) -> Bool {
+  a.groups == b.groups and every block: Int { is_stuck(block, in_a) == is_stuck(block, in_b) }
+}
+
+// Neither knot cuts a group, so each has all of the other.
+proof fn holds_a_knot_that_it_meets(
+  knot: Knot,
+  a: Cluster,
+  in_a: [Fate],
+  other: Knot,
+  b: Cluster,
+  in_b: [Fate],
+  shared: BlockId,
+) {
+  require are_stuck_alike(a, in_a, b, in_b),
+    is_one_piece(knot, a, in_a),
+    has_just_its_groups(other, b, in_b)
+  require knot.blocks.has(shared), other.blocks.has(shared)
+  claim every block in knot.blocks { other.blocks.has(block) }
+
+  prove cuts_no_group(other.blocks, b, in_b)
+  prove cuts_no_group(other.blocks, a, in_a)
+}
+
+pub proof fn knot_is_in_both(
+  knot: Knot,
+  of_a: Leftovers,
+  a: Cluster,
+  in_a: [Fate],
+  of_b: Leftovers,
+  b: Cluster,
+  in_b: [Fate],
+) {
+  require are_stuck_alike(a, in_a, b, in_b), of_a.knots.has(knot)
+  require lists_each_stuck_block_once(of_a, a, in_a), lists_each_stuck_block_once(of_b, b, in_b)
+  require has_just_its_groups(knot, a, in_a), is_one_piece(knot, a, in_a)
+  require every other in of_b.knots {
+    has_just_its_groups(other, b, in_b) and is_one_piece(other, b, in_b)
+  }
+
+  claim any other in of_b.knots { have_the_same_blocks(knot, other) }
+
+  first = knot.blocks[0]
+  prove is_stuck(first, in_a) and is_in_a_group(first, a)
+  prove any other in of_b.knots { other.blocks.has(first) }
+  prove every other in of_b.knots {
+    if other.blocks.has(first) { have_the_same_blocks(knot, other) }
+  } by {
+    if other.blocks.has(first) {
+      holds_a_knot_that_it_meets(knot, a, in_a, other, b, in_b, first)
+      holds_a_knot_that_it_meets(other, b, in_b, knot, a, in_a, first)
+    }
+  }
+}
