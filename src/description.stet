@@ -67,6 +67,7 @@ const odd_line_breaks = ["\r", "\u{b}", "\u{c}", "\u{85}", "\u{2028}", "\u{2029}
 
 pub fn parse(input: [u8]) -> Cluster {
   claim if succeeds { marks_the_failed_racks(result.racks, statements_in(input)) }
+  claim if succeeds { gives_the_spare_room(result.racks, statements_in(input)) }
   claim if succeeds { not result.racks.is_empty() }
   claim if succeeds { differ_by_more_than_case(result.racks) }
 
@@ -87,6 +88,22 @@ spec fn marks_the_failed_racks(racks: [Rack], statements: [Statement]) -> Bool {
         if statement.subject is :failed {
           any rack in racks { rack.name == name }
         }
+      }
+    }
+}
+
+spec fn gives_room(statement: Statement, rack: Rack) -> Bool {
+  statement.subject is :spare(name, room) and rack.name == name and rack.spare == room
+}
+
+// A rack has room only if a spare line gives it that much, and each spare line is obeyed.
+spec fn gives_the_spare_room(racks: [Rack], statements: [Statement]) -> Bool {
+  (every rack in racks {
+    rack.spare is none or any statement in statements { gives_room(statement, rack) }
+  })
+    and every statement in statements {
+      if statement.subject is :spare(_, _) {
+        any rack in racks { gives_room(statement, rack) }
       }
     }
 }
@@ -113,12 +130,14 @@ fn statements_in(input: [u8]) -> List<Statement> {
 
 fn cluster_from(take statements: List<Statement>) -> Cluster {
   claim if succeeds { marks_the_failed_racks(result.racks, old statements) }
+  claim if succeeds { gives_the_spare_room(result.racks, old statements) }
 
   // Racks go first, since the other lines refer to them and to their blocks.
   var draft = Draft {}
   racks_first = statements.sorted_by(statement => statement.subject is not :rack(_))
   for index, statement in racks_first {
     invariant marks_the_failed_racks(draft.racks, racks_first[..index])
+    invariant gives_the_spare_room(draft.racks, racks_first[..index])
 
     draft.add(statement) catch problem {
       fail Mistake { line_number: statement.line_number, problem }
@@ -243,6 +262,7 @@ fn Draft.mark_failed(edit self, names: [Text]) {
   claim if succeeds {
     @racks.size == (old @racks).size and every id, rack in old @racks {
       @racks[id].name == rack.name
+        and @racks[id].spare == rack.spare
         and @racks[id].has_failed == (rack.has_failed or names.has(rack.name))
     }
   }

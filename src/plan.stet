@@ -4,7 +4,7 @@ part plan_rules, proofs/plan
 import ./cascade { Fate, rack_holding, site_of }
 import ./cluster { BlockId, Cluster, GroupId, differ_only_in_room }
 import ./knots { Leftovers }
-import ./spares { Move }
+import ./spares { Move, moves_to }
 
 pub data Read {
   block: BlockId,
@@ -80,8 +80,13 @@ pub fn Plan.crowded_count(self) -> Int {
 
 // Returns the number of blocks that move to each rack.
 pub fn Plan.room_used(self) -> List<Int> {
+  claim result.size == @cluster.racks.size
+  claim every rack, count in result { count == moves_to(rack, @fates) }
+
   var used = List.filled(@cluster.racks.size, 0)
-  for fate in @fates {
+  for block, fate in @fates {
+    invariant every rack, count in used { count == moves_to(rack, @fates[..block]) }
+
     if fate is :rebuilt(_, _, some(move)) { used[move.rack] += 1 }
   }
 
