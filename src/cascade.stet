@@ -128,6 +128,7 @@ fn run_wave(
   }
 
   for at, block in blocks {
+    // Each repair sees the moves before it, including those of this wave.
     invariant spares.agrees_with(cluster, fates)
     invariant every other in 0..fates.size {
       if blocks[..at].has(other) {

@@ -84,9 +84,7 @@ pub fn Plan.room_used(self) -> List<Int> {
   claim every rack, count in result { count == moves_to(rack, @fates) }
 
   var used = List.filled(@cluster.racks.size, 0)
-  for block, fate in @fates {
-    invariant every rack, count in used { count == moves_to(rack, @fates[..block]) }
-
+  for fate in @fates {
     if fate is :rebuilt(_, _, some(move)) { used[move.rack] += 1 }
   }
 

@@ -88,6 +88,12 @@ pub proof fn every_read_finds_its_block(plan: Plan, index: Size, repair: Repair,
     or any earlier in 0..index {
       any other in plan.waves[earlier].repairs { other.block == source.block }
     }
+
+  // The source is another member of the repair's group, so it wasn't missing as the wave began.
+  prove follows_its_fate(repair, index + 1, plan.cluster, plan.fates)
+  prove feeds(source.block, repair.block, plan.cluster, plan.fates)
+  prove plan.fates[source.block] is :survived
+    or (plan.fates[source.block] is :rebuilt(wave, _, _) and 1 <= wave <= index)
 }
 
 // The number on a card is the one that the cascade's claims show to be the least.

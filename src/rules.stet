@@ -164,8 +164,4 @@ pub proof fn room_changes_no_wave(a: Cluster, in_a: [Fate], b: Cluster, in_b: [F
       are_missing_alike(in_a, in_b, wave) and are_missing_alike(in_a, in_b, wave + 1)
     }
   }
-
-  prove every fate in in_b {
-    if fate is :rebuilt(wave, _, _) { are_missing_alike(in_a, in_b, wave + 1) }
-  }
 }

@@ -198,7 +198,6 @@ proof fn holds_a_knot_that_it_meets(
   claim every block in knot.blocks { other.blocks.has(block) }
 
   prove cuts_no_group(other.blocks, b, in_b)
-  prove cuts_no_group(other.blocks, a, in_a)
 }
 
 pub proof fn knot_is_in_both(
@@ -220,8 +219,6 @@ pub proof fn knot_is_in_both(
   claim any other in of_b.knots { have_the_same_blocks(knot, other) }
 
   first = knot.blocks[0]
-  prove is_stuck(first, in_a) and is_in_a_group(first, a)
-  prove any other in of_b.knots { other.blocks.has(first) }
   prove every other in of_b.knots {
     if other.blocks.has(first) { have_the_same_blocks(knot, other) }
   } by {

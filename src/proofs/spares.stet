@@ -59,7 +59,6 @@ pub proof fn agree_at_first(spares: Spares, cluster: Cluster, fates: [Fate]) {
   require spares.is_unused(cluster), every fate in fates { fate is not :rebuilt(_, _, _) }
   claim spares.agrees_with(cluster, fates)
 
-  prove every rack: Int { moves_to(rack, fates) == 0 }
   prove every rack: Int {
     every group: Int {
       members_held(rack, group, cluster, fates)
@@ -140,7 +139,6 @@ pub proof fn agree_after_repair(
     }
 
     prove after.has_the_room_left(cluster, next)
-    prove keeps_within_the_room(cluster, next)
     prove every rack: Int {
       every group in 0..cluster.groups.size {
         if after.room_in(rack) > 0 {
@@ -218,11 +216,6 @@ proof fn earlier_turns_stand(block: Int, wave: Int, fate: Fate, cluster: Cluster
   require if fate is :rebuilt(_, _, some(move)) { is_least_crowded(move, block, cluster, fates) }
   claim moves_avoid_crowding(cluster, fates.with_item_at(block, fate))
 
-  next = fates.with_item_at(block, fate)
-  prove at_turn_of(block, wave, next) == fates
-  prove every other, earlier in fates {
-    if earlier is :rebuilt(its_wave, _, _) {
-      at_turn_of(other, its_wave, next) == at_turn_of(other, its_wave, fates)
-    }
-  }
+  // Looking back at this turn gives just the fates that the choice was made from.
+  prove at_turn_of(block, wave, fates.with_item_at(block, fate)) == fates
 }
