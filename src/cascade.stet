@@ -4,7 +4,7 @@ part rules, proofs/cascade
 import ./cluster { BlockId, Cluster, GroupId, RackId, differ_only_in_room, groups_with }
 import ./spares {
   Move, Spares, agree_after_repair, agree_at_first, agreement_keeps_the_rules, is_turn_of,
-  is_yet_to_choose, keeps_within_the_room, moves_avoid_crowding,
+  keeps_within_the_room, moves_avoid_crowding,
 }
 
 // Waves count from 1. A block is `stuck` until a wave rebuilds it, in its own rack unless it has

@@ -6,7 +6,7 @@ pub spec fn moves_to(rack: Int, fates: [Fate]) -> Int {
 }
 
 // A rack that has failed, or has no spare line, begins with no room.
-pub spec fn room_left_in(id: Int, cluster: Cluster, fates: [Fate]) -> Int {
+spec fn room_left_in(id: Int, cluster: Cluster, fates: [Fate]) -> Int {
   room = if cluster.racks.get(id) is some(rack) and not rack.has_failed {
     rack.spare else 0
   } else {
@@ -36,7 +36,7 @@ spec fn crowding_for(block: Int, rack: Int, cluster: Cluster, fates: [Fate]) -> 
 }
 
 // No rack with room left is less crowded, and the move names just the groups that it crowds.
-pub spec fn is_least_crowded(move: Move, block: Int, cluster: Cluster, fates: [Fate]) -> Bool {
+spec fn is_least_crowded(move: Move, block: Int, cluster: Cluster, fates: [Fate]) -> Bool {
   opaque
   (every other: Int {
     if room_left_in(other, cluster, fates) > 0 {
@@ -44,16 +44,16 @@ pub spec fn is_least_crowded(move: Move, block: Int, cluster: Cluster, fates: [F
     }
   })
     and move.crowds == groups_with(block, cluster)
-      .filter(group => { members_held(move.rack, group, cluster, fates) > 0 })
+      .filter(group => members_held(move.rack, group, cluster, fates) > 0)
 }
 
 // Repairs choose wave by wave, and within a wave in the order of their blocks.
-pub spec fn is_yet_to_choose(other: Int, fate: Fate, wave: Int, block: Int) -> Bool {
+spec fn is_yet_to_choose(other: Int, fate: Fate, wave: Int, block: Int) -> Bool {
   fate is :rebuilt(own_wave, _, _) and (own_wave > wave or (own_wave == wave and other >= block))
 }
 
 // The fates as they were when it was this block's turn.
-pub spec fn at_turn_of(block: Int, wave: Int, fates: [Fate]) -> [Fate] {
+spec fn at_turn_of(block: Int, wave: Int, fates: [Fate]) -> [Fate] {
   range_list(0, fates.size).map(other => {
     if fates.get(other) is some(fate) and not is_yet_to_choose(other, fate, wave, block) {
       fate

@@ -52,6 +52,13 @@ check(
     N,
 )
 check(
+    "one moved block that crowds every group, and that every other repair reads",
+    "spare S: 1\ngroup first: s b0\n" + "".join(f"group g{i}: b{i} b0 s\n" for i in range(1, N)),
+    "50,000 rebuilt in 2 waves, 0 stuck",
+    "Spare room: 1 moved, 1 of them crowded, 49,999 with no room",
+    N,
+)
+check(
     "one long knot",
     links(N - 1),
     "0 rebuilt in 0 waves, 50,000 stuck",
