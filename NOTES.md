@@ -69,6 +69,7 @@
 - A spare line is refused if it names no rack exactly, if its rack already has one, or if it has
   anything but one number from 0 to 1000000000 in plain digits. That holds for a failed rack's too.
   Leading zeros are allowed, but a sign or a comma isn't, even in `5,`.
+- Only a line that begins with `spare` gives room, so `rack A: a spare B:5` has three blocks.
 - An accented letter is the same whether it's written as one character or two.
 - An input with no `rack` line is refused, with no line number, even if `--failed` is given. A
   mistake on a line is reported first.

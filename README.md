@@ -78,6 +78,8 @@ These are proved:
 - **Failures** (src/description.stet, src/main.stet). The racks marked as failed are exactly those
   on the file's `failed:` lines, or those that `--failed` names, which changes nothing else. A name
   that is no rack's is refused. What goes to be written is the text or picture of that cluster's plan.
+- **Spare lines** (src/description.stet, src/main.stet). Each rack has just the room that its spare
+  line gives, or none, and `--failed` keeps that number.
 - **Finishing** (src/plan.stet). Making a plan always ends, and never crashes unless memory runs
   out, for any cluster of up to 2^32 blocks.
 - **Repairs** (src/rules.stet). Exactly the blocks of the failed racks are missing, and each is
@@ -86,7 +88,15 @@ These are proved:
   - No block misses a wave in which some group could rebuild it, and no other order of repairs from
     one group at a time could reach a block that is called stuck.
   - No group that could rebuild a block in its wave has fewer cross-rack reads than the one chosen.
-    That holds for each repair by itself, so the totals may not be the smallest possible.
+    That holds for each repair by itself, in the rack where it's made, so the totals may not be the
+    smallest possible.
+- **Moves** (src/spare_rules.stet, src/plan_rules.stet).
+  - No rack takes more moved blocks than its room, and a failed rack takes none. If any block is
+    rebuilt in its own rack, all the room in live racks has been used.
+  - No block moves to a rack when another with room left at its turn is less crowded. A move names
+    exactly the groups that already had a member there, in input order.
+  - Clusters that differ only in spare room rebuild the same blocks in each wave, leave the same
+    ones stuck, and have the same blocks in their knots.
 - **Waves** (src/plan_rules.stet). The waves that the text and the picture are given list each of
   those repairs once, in its own wave, and no wave is empty. A repair reads just the other members
   of its group, each of which survived or was rebuilt in an earlier wave, and its cross-rack reads
@@ -104,16 +114,19 @@ the claims of Stet's own libraries. The rest is only tested:
   accepting valid input, every message and line number, and the other refusals, such as that of a
   failure that ran into another line. Random clusters are written out and read back, and every
   invisible character and kind of line break is tried.
-- **Breaking ties** between equally cheap groups, which is compared with a slow model.
+- **Breaking ties** between equally crowded racks, and between equally cheap groups, which is
+  compared with a slow model.
 - **Showing the plan.** Every line of the text, and every word, kind of chip and wire of the picture,
-  is compared with src/expected.tests on some 200 clusters. Other tests check that nothing is hidden,
-  that the SVG holds the shapes that were laid out, and that stuck blocks are never called lost.
-  They estimate the width of text, and no test opens the picture in a browser.
+  is compared with src/expected.tests on some 200 clusters, with and without spare room. That
+  includes the counts in the `Spare room` line. Other tests check that nothing is hidden, that the
+  SVG holds the shapes that were laid out, and that stuck blocks are never called lost. They
+  estimate the width of text, and no test opens the picture in a browser.
 - **Files and exit codes,** and that reading and drawing end without a crash. test/large.py runs
-  four shapes of 50,000 blocks, and test/keeps_input.sh checks that `--out` spares the input.
+  six shapes of 50,000 blocks, and test/keeps_input.sh checks that `--out` spares the input.
 - **Speed.** test/growth.py checks that no awkward shape of 200,000 blocks that it tries takes much
-  longer to plan than a plain one.
+  longer to plan than a plain one, with room in up to four racks.
 
 Memory is the only practical limit on size. A million blocks took about 5 s and 0.7 GB as text, and
 13 s and 3 GB as SVG, but the picture is only comfortable to read up to some hundreds of missing
-blocks.
+blocks. Each move looks at every rack that has room left. Moving 100,000 of a million blocks took
+about 2 s longer with room in 900 racks than with none, and 14 s longer with room in 9,000.
