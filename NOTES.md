@@ -1,5 +1,13 @@
 # Notes
 
+## Open questions about the spec
+- **Should the standby rack take a block even when another rack with room is less crowded?** Here it
+  doesn't. The ticket for `--standby` says to fill that rack first, whatever the reads, the room or
+  the order of the racks, but it doesn't name crowding, so rule 17 stands. If `x` and `y` share a
+  group and `x` has moved to the standby, `y` goes to a rack with room that holds no member of its
+  groups, if there is one. So the standby may keep some room while other racks take blocks. Filling
+  it regardless would let its failure take two members of a group where that could be avoided.
+
 ## Rules that must always hold
 1. A repair uses a group only when exactly one member is still missing. It never reads a block
    that is stuck, or that is rebuilt in the same wave or a later one.
@@ -26,15 +34,24 @@
     of A to Z.
 16. No rack takes more moved blocks than its room, a failed rack takes none, and no rebuilt block
     goes without room while a live rack has some.
-17. No block moves to a rack when another with room left is less crowded.
+17. No block moves to a rack when another with room left is less crowded, even to the standby rack.
 18. Spare room never changes which blocks are rebuilt in which wave, or the knots.
 19. An input without spare lines shows nothing of spare room, in its text or its SVG file.
+20. While the standby rack has room left, a rebuilt block goes elsewhere only to be less crowded.
+21. Naming a standby rack never changes which blocks are rebuilt in which wave, or the knots.
+22. Without `--standby`, no rack is a standby, and nothing of one shows in the text or the picture.
 
 ## Other rules that a user would notice
 - A rebuilt block moves to a live rack with room left, and uses one place. Repairs choose wave by
   wave, and within a wave in their blocks' input order. They prefer the least crowding, then the
-  fewest cross-rack reads by the best group that can rebuild the block in this wave, then the most
-  room left, and then the rack whose first `rack` line comes first. The group is chosen after that.
+  standby rack, then the fewest cross-rack reads by the best group that can rebuild the block in
+  this wave, then the most room left, and then the rack whose first `rack` line comes first. The
+  group is chosen after that.
+- `--standby` gives no room, and naming a rack that has none or has failed changes nothing. The text
+  and the picture show a move to the standby rack like any other.
+- The name after `--standby` is read as one of `--failed`'s is, without the spaces around it, but a
+  comma doesn't split it. Only the last `--standby` counts, and the others aren't checked. A name
+  that isn't exactly a rack's exits with 2, after any mistake in the input and then in `--failed`.
 - Crowding is the number of members that the rack holds of each of the block's groups, added up over
   all its groups. Blocks that moved there earlier count, even in the same wave. A move is crowded if
   that was above 0, and it names, in input order, the groups that already had a member there.
