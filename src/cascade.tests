@@ -1,4 +1,6 @@
-import ./samples { cluster_of, random_cluster, random_cluster_with_room }
+import ./samples {
+  cluster_of, random_cluster, random_cluster_with_room, random_cluster_with_standby,
+}
 
 // Describes what happens to each missing block, as in "a: g in 1".
 fn outcome(text: Str) -> List<Text> {
@@ -114,7 +116,10 @@ fn model_move(cluster: Cluster, block: BlockId, usable: [GroupId], racks: [RackI
     choices.push((crowding, costs.sorted()[0], -room_left, id))
   }
 
-  (_, _, _, rack) = try choices.sorted().first()
+  // The standby rack comes ahead of every other that is as crowded.
+  (least, _, _, usual) = try choices.sorted().first()
+  standby = choices.first_where(choice => cluster.standby == choice.3 and choice.0 == least)
+  rack = if standby is some(choice) { choice.3 } else { usual }
   crowds = groups_where(cluster, members => {
     members.has(block) and members.any(member => racks[member] == rack)
   })
@@ -157,4 +162,25 @@ test "matches a slow model when racks have spare room" {
   }
 
   expect clear >= 1_000 and crowded >= 1_000 and unmoved >= 1_000
+}
+
+test "matches a slow model when there is a standby rack" {
+  var changed_plans = 0
+  for seed in 0..2_000 {
+    cluster = random_cluster_with_standby(u64(seed))
+    fates = fates_of(cluster)
+    expect fates == model(cluster)
+    if fates != fates_of(Cluster { ..cluster, standby: none }) { changed_plans += 1 }
+  }
+
+  expect changed_plans >= 100
+}
+
+test "a standby rack that has failed, or has no room, changes nothing" {
+  cluster = random_cluster_with_room(u64(each(0..300)))
+  for id, rack in cluster.racks {
+    if rack.has_failed or (rack.spare else 0) == 0 {
+      expect fates_of(Cluster { ..cluster, standby: id }) == fates_of(cluster)
+    }
+  }
 }

@@ -24,7 +24,12 @@ pub data Block { name: Text, rack: RackId }
 // Any one member can be rebuilt from all of the others.
 pub data Group { name: Text, members: List<BlockId> }
 
-pub data Cluster { racks: List<Rack>, blocks: List<Block>, groups: List<Group> }
+pub data Cluster {
+  racks: List<Rack>,
+  blocks: List<Block>,
+  groups: List<Group>,
+  standby: RackId? = none,  // The rack to fill first, if one was named.
+}
   where every block in blocks { block.rack < racks.size },
     every group in groups {
       every member in group.members { member < blocks.size }
@@ -81,6 +86,7 @@ pub data UnknownRack { name: Text }
 pub spec fn is_with_failed(after: Cluster, before: Cluster, names: [Text]) -> Bool {
   after.blocks == before.blocks
     and after.groups == before.groups
+    and after.standby == before.standby
     and after.racks.size == before.racks.size
     and every id, rack in after.racks {
       rack.name == before.racks[id].name
@@ -111,4 +117,8 @@ pub fn Cluster.set_failed(edit self, names: [Text]) {
 
   failed = Set.of(names)
   for edit rack in @racks { rack.has_failed = failed.has(rack.name) }
+}
+
+pub fn Cluster.set_standby(edit self, name: Str) {
+  @standby = @racks.find_where(rack => rack.name == name) else fail UnknownRack { name }
 }

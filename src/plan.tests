@@ -1,4 +1,6 @@
-import ./samples { cluster_of, random_cluster, random_cluster_with_room }
+import ./samples {
+  cluster_of, random_cluster, random_cluster_with_room, random_cluster_with_standby,
+}
 
 test "a block that feeds several repairs is counted once" {
   plan = Plan(cluster_of("""
@@ -22,7 +24,8 @@ test "a block that is read in its own rack, and then from another, has crossed r
 // Gives the blocks real contents, with each group's parity kept beside it, and follows the plan.
 test "following the plan restores the right contents, with the reads that it counts" {
   seed = u64(each(0..300))
-  cluster = if each(false, true) { random_cluster_with_room(seed) } else { random_cluster(seed) }
+  cluster =
+    each(random_cluster(seed), random_cluster_with_room(seed), random_cluster_with_standby(seed))
   plan = Plan(cluster)
   contents = List.filled_by(cluster.blocks.size, block => u64(1) << block)
   parities = cluster.groups.map(group => group.members.sum(member => contents[member]))
@@ -62,5 +65,13 @@ test "spare room changes neither the waves nor the knots" {
   (plain, roomy) = (Plan(random_cluster(seed)), Plan(random_cluster_with_room(seed)))
   expect roomy.leftovers == plain.leftovers
   expect roomy.waves.map(wave => wave.repairs.map(repair => repair.block))
+    == plain.waves.map(wave => wave.repairs.map(repair => repair.block))
+}
+
+test "a standby rack changes neither the waves nor the knots" {
+  cluster = random_cluster_with_standby(u64(each(0..300)))
+  (plain, named) = (Plan(Cluster { ..cluster, standby: none }), Plan(cluster))
+  expect named.leftovers == plain.leftovers
+  expect named.waves.map(wave => wave.repairs.map(repair => repair.block))
     == plain.waves.map(wave => wave.repairs.map(repair => repair.block))
 }

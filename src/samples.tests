@@ -1,6 +1,6 @@
 // Clusters for the tests of several modules.
 import random
-import ./cluster { Block, BlockId, Cluster, Group, Rack, Room }
+import ./cluster { Block, BlockId, Cluster, Group, Rack, RackId, Room }
 import ./description
 
 // Reads a description whose lines are separated by semicolons.
@@ -37,6 +37,13 @@ pub fn random_cluster_with_room(seed: u64) -> Cluster {
   }
 
   Cluster { ..cluster, racks }
+}
+
+// Returns `random_cluster_with_room(seed)` with any rack as the standby, even one that has failed.
+pub fn random_cluster_with_standby(seed: u64) -> Cluster {
+  cluster = random_cluster_with_room(seed)
+  var rng = random.new(seed << 32)
+  Cluster { ..cluster, standby: RackId(rng.below(cluster.racks.size)) }
 }
 
 // The edges of what the output has to show, which a random cluster may miss.

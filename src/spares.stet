@@ -77,7 +77,8 @@ pub fn Spares.take_place(
   Move { rack, crowds }
 }
 
-// Prefers the least crowding, then the fewest cross-rack reads, the most room and the first rack.
+// Prefers the least crowding, then the standby rack, the fewest cross-rack reads, the most room and
+// the first rack. Crowding comes first so that the standby's own failure does no needless harm.
 fn Spares.best_rack(self, groups: [GroupId], usable: [GroupId], cluster: Cluster) -> RackId? {
   proved require @fits(cluster)
   proved require every group in groups { group < cluster.groups.size }
@@ -88,7 +89,9 @@ fn Spares.best_rack(self, groups: [GroupId], usable: [GroupId], cluster: Cluster
 
   racks = @room_left.keys()
   racks.min_by(rack => {
-    (@crowding(rack, groups), @fewest_reads(rack, usable, cluster), -@room_left[rack], rack)
+    standby_first = if cluster.standby == rack { 0 } else { 1 }
+    reads = @fewest_reads(rack, usable, cluster)
+    (@crowding(rack, groups), standby_first, reads, -@room_left[rack], rack)
   })
 }
 

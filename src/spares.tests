@@ -2,8 +2,9 @@ import ./samples { cluster_of }
 
 // Finds a place for each block of rack A in turn, and describes it, as in "C crowds g". Any group
 // counts as usable unless its name begins with "late".
-fn places(text: Str) -> List<Text> {
-  cluster = cluster_of("failed: A; {text}")
+fn places(text: Str, standby: Str? = none) -> List<Text> {
+  var cluster = cluster_of("failed: A; {text}")
+  if standby is some(name) { cluster.set_standby(name) }
   groups_of = cluster.groups_by_block()
   var spares = Spares(cluster, groups_of), found = List<Text>()
   for block, groups in groups_of {
@@ -66,4 +67,30 @@ test "then the most room left decides, and then the order of the rack lines" {
     group e: w s; group f: x s; group g: y s; group h: z s
     """)
     == ["D", "B", "C", "D"]
+}
+
+test "the standby rack is filled first, though it comes last and has the least room" {
+  text = """
+    rack A: w x y z; rack B:; rack C:; rack S: s; rack T:; spare B: 8; spare C: 9; spare T: 2
+    group e: w s; group f: x s; group g: y s; group h: z s
+    """
+  expect places(text) == ["C", "B", "C", "B"]
+  expect places(text, standby: "T") == ["T", "T", "C", "B"]
+}
+
+test "the standby rack wins over an equally crowded one with fewer reads" {
+  text = """
+    rack A: x; rack B: b; rack S: s; rack T: t; spare B: 1; spare T: 1
+    group g: x b s; group late: x t
+    """
+  expect places(text) == ["B crowds g"]
+  expect places(text, standby: "T") == ["T crowds late"]
+}
+
+test "a block passes over the standby rack only while another with room is less crowded" {
+  text = """
+    rack A: w x y z; rack B:; rack S: s; rack T:; spare B: 1; spare T: 9
+    group e: w s; group f: x s; group g: y s; group h: z s; group late: w x z
+    """
+  expect places(text, standby: "T") == ["T", "B", "T", "T crowds late"]
 }
