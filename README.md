@@ -12,6 +12,7 @@ Build it with `stet release -o out/repair-cascade`, and then:
     out/repair-cascade examples/two-racks.txt -o plan.svg     # save the picture, or print it without -o
     out/repair-cascade examples/two-racks.txt --text          # the same plan as text
     out/repair-cascade examples/two-racks.txt --failed A,C    # try other failures in place of the file's
+    out/repair-cascade hall.txt --standby S                   # fill rack S's spare room first
 
 The input is a file, or `-` for standard input, with these lines in any order:
 
@@ -69,6 +70,16 @@ With `--text`, a move reads:
     a2 from rack A to rack C, by group g2
       from other racks: b2 d1
       crowds: g4
+
+## Filling a standby rack first
+With `--standby RACK`, rebuilt blocks go to that rack first, while it has room left, even if that
+takes more cross-rack reads, or other racks have more room or come earlier. Only crowding counts for
+more: a block passes over the standby if another rack with room holds fewer members of its groups.
+A block that doesn't go there chooses among the other racks as above.
+
+The room still comes from the rack's spare line, so naming a rack that has none, or that has failed,
+changes nothing. The option takes one rack's exact name, and if it's given twice, the last counts.
+The text and the picture show a move to the standby like any other.
 
 ## What's proved, and what's tested
 These are proved:

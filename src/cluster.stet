@@ -119,6 +119,14 @@ pub fn Cluster.set_failed(edit self, names: [Text]) {
   for edit rack in @racks { rack.has_failed = failed.has(rack.name) }
 }
 
+pub spec fn has_rack(cluster: Cluster, name: Str) -> Bool {
+  any rack in cluster.racks { rack.name == name }
+}
+
+pub spec fn has_standby(cluster: Cluster, name: Str) -> Bool {
+  cluster.standby is some(id) and cluster.racks.get(id) is some(rack) and rack.name == name
+}
+
 pub fn Cluster.set_standby(edit self, name: Str) {
   @standby = @racks.find_where(rack => rack.name == name) else fail UnknownRack { name }
 }

@@ -3,7 +3,7 @@ import cli
 import io
 import system
 import unicode
-import ./cluster { Cluster, is_with_failed }
+import ./cluster { Cluster, has_rack, has_standby, is_with_failed }
 import ./description
 import ./picture
 import ./plan { Plan }
@@ -14,12 +14,13 @@ data Options {
   // lines of `rack A: BLOCKS`, `group G: BLOCKS`, `spare A: COUNT` and `failed: RACKS`
   file: cli.FileOrDash,
   failed: List<Text>,  // racks that failed, in place of those that FILE gives
+  standby: Text?,      // fill this rack's spare room first, unless another rack is less crowded
   out: cli.File?,      // save to this file, in place of printing
   text: Bool,          // write the plan as text, in place of the picture
 }
 
 Options is cli.Cli {
-  file as "FILE", failed as "-f --failed RACK,...", out as "-o --out"
+  file as "FILE", failed as "-f --failed RACK,...", standby as "--standby RACK", out as "-o --out"
 }
 
 // The ways that a run can fail. Each one holds the message for the user.
@@ -27,7 +28,7 @@ type Failure = bad_description(Text) | bad_option(Text) | read_failed(Text) | wr
 
 // Nothing is printed or saved unless the input was accepted, and described at least one rack.
 claim before io.save_or_print(_, _) {
-  any cluster_for(_, _) returned cluster { not cluster.racks.is_empty() }
+  any cluster_for(_, _, _) returned cluster { not cluster.racks.is_empty() }
 }
 
 claim never uses files except [files.read, io.save_or_print]
@@ -37,7 +38,7 @@ fn run(options: Options) {
   // What is written is the text or the picture of the plan for this input and these options.
   claim before write_output(_, _, written) {
     any read_input(_) returned input {
-      cluster_for(input, options.failed) returns cluster
+      cluster_for(input, options.failed, options.standby) returns cluster
         and written
           == if options.text {
             report.text_of(Plan(cluster))
@@ -48,7 +49,7 @@ fn run(options: Options) {
   }
 
   described = read_input(options.file)
-  plan = Plan(cluster_for(described, options.failed))
+  plan = Plan(cluster_for(described, options.failed, options.standby))
   output = if options.text { report.text_of(plan) } else { picture.svg_of(plan) }
   write_output(options, described, output) catch io.Error(e) { fail Failure.write_failed("{e}") }
 }
@@ -58,20 +59,29 @@ fn read_input(file: cli.FileOrDash) -> List<u8> {
 }
 
 // `failed` has the value of each --failed.
-fn cluster_for(input: [u8], failed: [Text]) -> Cluster {
+fn cluster_for(input: [u8], failed: [Text], standby: Text? = none) -> Cluster {
   claim if succeeds {
+    rest = Cluster { ..result, standby: none }
     if failed.is_empty() {
-      result == description.parse(input)
+      rest == description.parse(input)
     } else {
-      is_with_failed(result, description.parse(input), rack_names(failed))
+      is_with_failed(rest, description.parse(input), rack_names(failed))
+    }
+  }
+
+  claim if succeeds {
+    if standby is some(name) {
+      has_standby(result, rack_name(name))
+    } else {
+      result.standby is none
     }
   }
 
   // It's refused only for a mistake in the input, or for a rack that isn't there.
   claim succeeds
-    == (description.parse(input) returns described and every name in rack_names(failed) {
-      any rack in described.racks { rack.name == name }
-    })
+    == (description.parse(input) returns described
+      and (every name in rack_names(failed) { has_rack(described, name) })
+      and if standby is some(name) { has_rack(described, rack_name(name)) })
 
   var cluster = description.parse(input) catch mistake {
     fail Failure.bad_description(mistake.message())
@@ -83,13 +93,21 @@ fn cluster_for(input: [u8], failed: [Text]) -> Cluster {
     }
   }
 
+  if standby is some(name) {
+    cluster.set_standby(rack_name(name)) catch unknown {
+      fail Failure.bad_option("--standby: there is no rack \"{unknown.name}\"")
+    }
+  }
+
   cluster
 }
 
-// Accents are spelled as they are in a cluster that has been read.
 fn rack_names(lists: [Text]) -> List<Text> {
-  lists.flat_map(list => list.split(',').map(name => unicode.nfc(name.trim())))
+  lists.flat_map(list => list.split(',').map(name => rack_name(name)))
 }
+
+// Accents are spelled as they are in a cluster that has been read.
+fn rack_name(typed: Str) -> Text { unicode.nfc(typed.trim()) }
 
 fn write_output(options: Options, input: [u8], output: Str) {
   out = options.out?.path()
