@@ -128,5 +128,9 @@ pub spec fn has_standby(cluster: Cluster, name: Str) -> Bool {
 }
 
 pub fn Cluster.set_standby(edit self, name: Str) {
+  claim succeeds == has_rack(old self, name)
+  claim if succeeds { has_standby(self, name) }
+  claim self == Cluster { ..old self, standby: @standby }
+
   @standby = @racks.find_where(rack => rack.name == name) else fail UnknownRack { name }
 }

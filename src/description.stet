@@ -70,6 +70,7 @@ pub fn parse(input: [u8]) -> Cluster {
   claim if succeeds { gives_the_spare_room(result.racks, statements_in(input)) }
   claim if succeeds { not result.racks.is_empty() }
   claim if succeeds { differ_by_more_than_case(result.racks) }
+  claim if succeeds { result.standby is none }
 
   cluster_from(statements_in(input))
 }
