@@ -4,7 +4,7 @@ part rules, proofs/cascade
 import ./cluster { BlockId, Cluster, GroupId, RackId, differ_only_in_room, groups_with }
 import ./spares {
   Move, Spares, agree_after_repair, agree_at_first, agreement_keeps_the_rules, is_turn_of,
-  keeps_within_the_room, moves_avoid_crowding,
+  keeps_within_the_room, moves_avoid_crowding, moves_favor_the_standby,
 }
 
 // Waves count from 1. A block is `stuck` until a wave rebuilds it, in its own rack unless it has
@@ -37,6 +37,7 @@ pub fn fates_of(cluster: Cluster) -> List<Fate> {
   claim leaves_no_gap(result)
   claim keeps_within_the_room(cluster, result)
   claim moves_avoid_crowding(cluster, result)
+  claim moves_favor_the_standby(cluster, result)
   claim every wave: Int {
     if wave >= 1 { misses_no_repair(cluster, result, wave) }
   }

@@ -109,6 +109,7 @@ pub spec fn keeps_the_rules(cluster: Cluster, fates: [Fate]) -> Bool {
     and stuck_blocks_hold_each_other(cluster, fates)
     and keeps_within_the_room(cluster, fates)
     and moves_avoid_crowding(cluster, fates)
+    and moves_favor_the_standby(cluster, fates)
     and every wave: Int {
       if wave >= 1 { misses_no_repair(cluster, fates, wave) }
     }

@@ -70,3 +70,20 @@ pub spec fn moves_avoid_crowding(cluster: Cluster, fates: [Fate]) -> Bool {
     }
   }
 }
+
+// While the standby rack has room left, it's only passed over for a rack that is less crowded.
+spec fn favors_the_standby(move: Move, block: Int, cluster: Cluster, fates: [Fate]) -> Bool {
+  opaque
+  standby = cluster.standby else return true
+  move.rack == standby
+    or room_left_in(standby, cluster, fates) <= 0
+    or crowding_for(block, move.rack, cluster, fates) < crowding_for(block, standby, cluster, fates)
+}
+
+pub spec fn moves_favor_the_standby(cluster: Cluster, fates: [Fate]) -> Bool {
+  every block, fate in fates {
+    if fate is :rebuilt(wave, _, some(move)) {
+      favors_the_standby(move, block, cluster, at_turn_of(block, wave, fates))
+    }
+  }
+}

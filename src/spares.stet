@@ -68,7 +68,7 @@ pub fn Spares.take_place(
   proved require every group in usable { group < cluster.groups.size }
   proved require groups.all_distinct(group => group)
   claim never panics
-  claim @fits(cluster) and is_place_taken(old self, self, groups, result)
+  claim @fits(cluster) and is_place_taken(old self, self, groups, cluster.standby, result)
 
   rack = try @best_rack(groups, usable, cluster)
   crowds = groups.filter(group => @members_in(rack, group) > 0)
@@ -86,6 +86,7 @@ fn Spares.best_rack(self, groups: [GroupId], usable: [GroupId], cluster: Cluster
   claim never panics
   claim (result is none) == @room_left.is_empty()
   claim if result is some(best) { @has_least_crowding(best, groups) }
+  claim if result is some(best) { @heeds(cluster.standby, best, groups) }
 
   racks = @room_left.keys()
   racks.min_by(rack => {

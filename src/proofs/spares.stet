@@ -34,6 +34,7 @@ pub spec fn Spares.agrees_with(self, cluster: Cluster, fates: [Fate]) -> Bool {
     and @has_the_members(cluster, fates)
     and keeps_within_the_room(cluster, fates)
     and moves_avoid_crowding(cluster, fates)
+    and moves_favor_the_standby(cluster, fates)
 }
 
 // Each count is of the blocks below `end`, in their own racks.
@@ -70,6 +71,7 @@ pub proof fn agree_at_first(spares: Spares, cluster: Cluster, fates: [Fate]) {
 pub proof fn agreement_keeps_the_rules(spares: Spares, cluster: Cluster, fates: [Fate]) {
   require spares.agrees_with(cluster, fates)
   claim keeps_within_the_room(cluster, fates) and moves_avoid_crowding(cluster, fates)
+  claim moves_favor_the_standby(cluster, fates)
 }
 
 spec fn Spares.crowding_in(self, rack: Int, groups: [GroupId]) -> Int {
@@ -82,16 +84,29 @@ spec fn Spares.has_least_crowding(self, rack: Int, groups: [GroupId]) -> Bool {
   }
 }
 
-spec fn Spares.is_best(self, move: Move, groups: [GroupId]) -> Bool {
+spec fn Spares.heeds(self, standby: RackId?, rack: Int, groups: [GroupId]) -> Bool {
+  if standby is some(id) and id != rack and @room_in(id) > 0 {
+    @crowding_in(rack, groups) < @crowding_in(id, groups)
+  }
+}
+
+spec fn Spares.is_best(self, move: Move, groups: [GroupId], standby: RackId?) -> Bool {
   @has_least_crowding(move.rack, groups)
+    and @heeds(standby, move.rack, groups)
     and move.crowds == groups.filter(group => @count_in(move.rack, group) > 0)
 }
 
 // What `take_place` does, in terms of its own counts.
-pub spec fn is_place_taken(before: Spares, after: Spares, groups: [GroupId], move: Move?) -> Bool {
+pub spec fn is_place_taken(
+  before: Spares,
+  after: Spares,
+  groups: [GroupId],
+  standby: RackId?,
+  move: Move?,
+) -> Bool {
   opaque
   made = move else return identical(after, before) and every rack: Int { before.room_in(rack) == 0 }
-  before.is_best(made, groups)
+  before.is_best(made, groups, standby)
     and (every rack: Int {
       after.room_in(rack) == before.room_in(rack) - Int(rack == made.rack)
     })
@@ -129,7 +144,7 @@ pub proof fn agree_after_repair(
     groups == groups_with(block, cluster)
   require fate is :rebuilt(wave, _, move)
     and is_turn_of(block, wave, cluster, fates)
-    and is_place_taken(before, after, groups, move)
+    and is_place_taken(before, after, groups, cluster.standby, move)
   claim after.agrees_with(cluster, fates.with_item_at(block, fate))
 
   next = fates.with_item_at(block, fate)
@@ -150,7 +165,7 @@ pub proof fn agree_after_repair(
     }
 
     if move is some(made) {
-      best_is_least_crowded(before, made, groups, block, cluster, fates)
+      best_keeps_the_rules(before, made, groups, block, cluster, fates)
     }
 
     earlier_turns_stand(block, wave, fate, cluster, fates)
@@ -181,7 +196,7 @@ proof fn one_member_moves(
   )
 }
 
-proof fn best_is_least_crowded(
+proof fn best_keeps_the_rules(
   spares: Spares,
   move: Move,
   groups: [GroupId],
@@ -190,8 +205,9 @@ proof fn best_is_least_crowded(
   fates: [Fate],
 ) {
   require spares.has_the_room_left(cluster, fates), spares.has_the_members(cluster, fates)
-  require groups == groups_with(block, cluster), spares.is_best(move, groups)
+  require groups == groups_with(block, cluster), spares.is_best(move, groups, cluster.standby)
   claim is_least_crowded(move, block, cluster, fates)
+  claim favors_the_standby(move, block, cluster, fates)
 
   prove every rack: Int {
     if spares.room_in(rack) > 0 {
@@ -211,10 +227,16 @@ proof fn best_is_least_crowded(
 
 // A repair changes nothing that an earlier one could see.
 proof fn earlier_turns_stand(block: Int, wave: Int, fate: Fate, cluster: Cluster, fates: [Fate]) {
-  require is_turn_of(block, wave, cluster, fates), moves_avoid_crowding(cluster, fates)
+  require is_turn_of(block, wave, cluster, fates)
+  require moves_avoid_crowding(cluster, fates), moves_favor_the_standby(cluster, fates)
   require fate is :rebuilt(own_wave, _, _) and own_wave == wave
-  require if fate is :rebuilt(_, _, some(move)) { is_least_crowded(move, block, cluster, fates) }
+  require if fate is :rebuilt(_, _, some(move)) {
+    is_least_crowded(move, block, cluster, fates)
+      and favors_the_standby(move, block, cluster, fates)
+  }
+
   claim moves_avoid_crowding(cluster, fates.with_item_at(block, fate))
+  claim moves_favor_the_standby(cluster, fates.with_item_at(block, fate))
 
   // Looking back at this turn gives just the fates that the choice was made from.
   prove at_turn_of(block, wave, fates.with_item_at(block, fate)) == fates
