@@ -95,6 +95,7 @@ pub spec fn is_with_failed(after: Cluster, before: Cluster, names: [Text]) -> Bo
     }
 }
 
+// They may also differ in which rack's room is filled first.
 pub spec fn differ_only_in_room(a: Cluster, b: Cluster) -> Bool {
   a.blocks == b.blocks
     and a.groups == b.groups

@@ -126,3 +126,14 @@ pub proof fn room_changes_no_wave_or_knot(a: Plan, b: Plan) {
     knots.knot_is_in_both(knot, a.leftovers, a.cluster, a.fates, b.leftovers, b.cluster, b.fates)
   }
 }
+
+// Nor does naming a standby rack, naming another, or naming none.
+pub proof fn standby_changes_no_wave_or_knot(a: Plan, b: Plan) {
+  require b.cluster == Cluster { ..a.cluster, standby: b.cluster.standby }
+  claim cascade.have_the_same_waves(a.fates, b.fates)
+  claim every knot in a.leftovers.knots {
+    any other in b.leftovers.knots { knots.have_the_same_blocks(knot, other) }
+  }
+
+  room_changes_no_wave_or_knot(a, b)
+}
