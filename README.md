@@ -133,7 +133,7 @@ the claims of Stet's own libraries. The rest is only tested:
   SVG holds the shapes that were laid out, and that stuck blocks are never called lost. They
   estimate the width of text, and no test opens the picture in a browser.
 - **Files and exit codes,** and that reading and drawing end without a crash. test/large.py runs
-  six shapes of 50,000 blocks, and test/keeps_input.sh checks that `--out` spares the input.
+  seven shapes of 50,000 blocks, and test/keeps_input.sh checks that `--out` spares the input.
 - **Speed.** test/growth.py checks that no awkward shape of 200,000 blocks that it tries takes much
   longer to plan than a plain one, with room in up to four racks.
 

@@ -62,6 +62,11 @@ CASES = {
         "200,000 rebuilt",
     ),
     "moves, with a wide group": (CHAIN + ROOM + group("all", BLOCKS), ALL_MOVED),
+    "moves, with a wide group and a standby rack": (
+        CHAIN + ROOM + group("all", BLOCKS),
+        ALL_MOVED,
+        ["--standby", "t2"],
+    ),
     "moves, with one block in many groups": (
         CHAIN + ROOM + "".join(group(f"h{block}", [BLOCKS[-1], block]) for block in BLOCKS[:-1]),
         ALL_MOVED,

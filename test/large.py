@@ -12,12 +12,12 @@ def links(count):
     return "".join(f"group g{i}: b{i} b{i + 1}\n" for i in range(count))
 
 
-def check(shape, groups, outcome, totals, repairs, knots=0):
+def check(shape, groups, outcome, totals, repairs, knots=0, options=()):
     with open("in", "w") as file:
         file.write(f"rack A: {BLOCKS}\nrack S: s\nfailed: A\n{groups}")
 
-    def run(*options):
-        command = [os.environ["PROGRAM"], "in", *options]
+    def run(*more_options):
+        command = [os.environ["PROGRAM"], "in", *options, *more_options]
         return subprocess.run(command, stdout=subprocess.PIPE, check=True, timeout=120).stdout
 
     text, svg = run("--text"), run()
@@ -50,6 +50,16 @@ check(
     "50,000 rebuilt in 50,000 waves, 0 stuck",
     "Spare room: 40,000 moved, 39,900 of them crowded, 10,000 with no room",
     N,
+)
+check(
+    "one wide wave, with a standby rack that has less room than 19 others",
+    "".join(f"group g{i}: b{i} s\n" for i in range(N))
+    + "".join(f"rack t{i}:\nspare t{i}: 100000\n" for i in range(19))
+    + "rack last:\nspare last: 45000\n",
+    "Spare room: 50,000 moved, 0 of them crowded, 0 with no room",
+    "45,000 of 45,000",
+    N,
+    options=["--standby", "last"],
 )
 check(
     "one moved block that crowds every group, and that every other repair reads",
