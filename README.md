@@ -108,6 +108,13 @@ These are proved:
     exactly the groups that already had a member there, in input order.
   - Clusters that differ only in spare room rebuild the same blocks in each wave, leave the same
     ones stuck, and have the same blocks in their knots.
+- **The standby rack** (src/main.stet, src/spare_rules.stet, src/plan_rules.stet). The rules for
+  repairs and moves above hold with one too.
+  - It's the rack that `--standby` names, and without the option there is none. The option changes
+    nothing else in the cluster, and a name that is no rack's is refused.
+  - While it has room left, a block only moves to another rack if that one is less crowded.
+  - Clusters that differ only in their standby rack, or in having one, rebuild the same blocks in
+    each wave, leave the same ones stuck, and have the same blocks in their knots.
 - **Waves** (src/plan_rules.stet). The waves that the text and the picture are given list each of
   those repairs once, in its own wave, and no wave is empty. A repair reads just the other members
   of its group, each of which survived or was rebuilt in an earlier wave, and its cross-rack reads
@@ -121,12 +128,13 @@ These are proved:
 
 The proofs begin with the input's lines already split into words, and end at the plan. They rely on
 the claims of Stet's own libraries. The rest is only tested:
-- **Reading:** splitting lines and `--failed` into names, putting blocks in their racks and groups,
-  accepting valid input, every message and line number, and the other refusals, such as that of a
-  failure that ran into another line. Random clusters are written out and read back, and every
-  invisible character and kind of line break is tried.
-- **Breaking ties** between equally crowded racks, and between equally cheap groups, which is
-  compared with a slow model.
+- **Reading:** getting names from lines, `--failed` and `--standby`, putting blocks in their racks
+  and groups, accepting valid input, every message and line number, which mistake is reported first,
+  and the other refusals, such as that of a failure that ran into another line. Random clusters are
+  written out and read back, and every invisible character and kind of line break is tried.
+- **Breaking ties** between equally crowded racks other than the standby, and between equally cheap
+  groups, which is compared with a slow model. That a standby with no room changes nothing is tested
+  on random clusters.
 - **Showing the plan.** Every line of the text, and every word, kind of chip and wire of the picture,
   is compared with src/expected.tests on some 200 clusters, with and without spare room. That
   includes the counts in the `Spare room` line. Other tests check that nothing is hidden, that the
