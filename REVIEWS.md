@@ -1,0 +1,61 @@
+# Reviews
+
+## 2027-01-09, at c57805d
+Two bugs, both in unusual names. Nothing wrong was found in the waves, moves, totals or knots.
+
+### What was tried
+- 4,000 random clusters, with shuffled lines, spare room, `--failed` and `--standby`. Their text
+  matched a separate model written from NOTES.md, byte for byte. For 1,500 of them, the SVG was
+  also parsed and checked for boxes that overlap or leave the page.
+- Five pictures in Chromium, with Greek, Cyrillic, Hebrew, Arabic, emoji and markup in names.
+- Control, format and space characters in a rack's name, and lines that run together.
+- Input that is cut short, doubled, in UTF-16, or the program's own output. Odd option values.
+  `--out` through links, to the input, to a folder, and from 20 runs at once. A full disk.
+- Fourteen shapes at 100,000 and 400,000 blocks. The slowest took 3 s as text and 9 s as SVG.
+
+### Bugs
+**1. Some characters that can't be seen still split a rack in two.**
+
+    printf 'rack A: x\nrack A\xef\xbf\xbc: y\ngroup g: x y\nfailed: A\n' | tmp/main - --text
+
+- **Input:** the second `A` is followed by U+FFFC, which pasting from a rich document can leave
+  behind. U+2800, the blank Braille pattern (`\xe2\xa0\x80`), does the same.
+- **Right answer:** exit 1 at line 2, as for a no-break space there. NOTES.md refuses a name with a
+  character that can't be seen, and its rule 12 says that one never splits a rack in two.
+- **What it did:** it exits with 0, says `1 rebuilt in 1 wave, 0 stuck`, and rebuilds `x` by
+  reading `y`, which is in the dead rack. In Chromium, both characters are blank, and the picture
+  has two racks that read `A`, of which only one has failed.
+- U+FFF9 to U+FFFB and U+1D159 are accepted too, but weren't looked at in a picture.
+
+**2. A move between racks with Hebrew or Arabic names is drawn backwards.**
+
+    rack رف1: x
+    rack رف2: b
+    rack رف3:
+    group g: x b
+    spare رف3: 1
+    failed: رف1
+
+- **Right answer:** the arrow on the card points from rack 1, which failed, to rack 3. README.md
+  and the legend say `old rack → new rack`, and rule 10 says that the picture says what the plan does.
+- **What it did:** in Chromium, the card has rack 3 on the left and rack 1 on the right, and the
+  arrow still points right. So it shows the block moving from the live rack into the dead one.
+  Racks named א and ג do the same. The text and the Racks section are right.
+- It only shows once the picture is drawn, since the SVG's source has the names in the right order.
+
+### For the owner to decide
+These follow the rules as written, but could hurt. Each exits with 0 and gives no warning.
+- **An export that dies partway still gets a plan.** `head -n -1 examples/two-racks.txt` says
+  `No rack has failed`, and with `-o` that replaces the last plan. With `head -c -3`, only A has
+  failed, and 1 block is stuck in place of 5. If `group g: a b c` is cut to `group g: a b`, the plan
+  rebuilds `a` from `b` alone, which would give wrong data. Should a last line with no line end be
+  refused, or an input be able to mark its end?
+- **Joining files can still lose a failure,** if the first has no last line end. `rack A: a1` and
+  `failed:A` make a block called `a1failed:A`, and `# end` and `failed: A` make one comment. Both say
+  `No rack has failed`.
+- **The standby is passed over while it has room,** which is the open question in NOTES.md. With
+  `x y` in failed rack A, groups `x b` and `x y c`, and room for 9 in empty racks S and D,
+  `--standby S` sends `x` to S and `y` to D.
+- **Already settled by the owner, and seen again:** `r1` beside `r01`, or a Latin A beside a
+  Cyrillic one, makes a plan that reads from the dead rack. And `sed … f | tmp/main - -o f` replaces
+  the description with the picture.
