@@ -82,15 +82,19 @@ changes nothing. The option takes one rack's exact name, and if it's given twice
 The text and the picture show a move to the standby like any other.
 
 ## What's proved, and what's tested
+The proofs begin once each line of the input has been understood, and end at the plan. Reading the
+lines, and showing the plan as text or a picture, are only tested. The proofs also rely on the
+claims of Stet's own libraries.
+
 These are proved:
 - **Refusals** (src/description.stet, src/main.stet). Every cluster that is accepted has a rack, and
   no two racks whose names differ only in the case of A to Z. An input that is refused prints no
   plan, and neither makes nor changes the file that `--out` names.
 - **Failures** (src/description.stet, src/main.stet). The racks marked as failed are exactly those
   on the file's `failed:` lines, or those that `--failed` names, which changes nothing else. A name
-  that is no rack's is refused. What goes to be written is the text or picture of that cluster's plan.
+  that is no rack's is refused. The text or picture is made from the plan for those failures.
 - **Spare lines** (src/description.stet, src/main.stet). Each rack has just the room that its spare
-  line gives, or none, and `--failed` keeps that number.
+  line gives, or none if it has no such line. `--failed` doesn't change that number.
 - **Finishing** (src/plan.stet). Making a plan always ends, and never crashes unless memory runs
   out, for any cluster of up to 2^32 blocks.
 - **Repairs** (src/rules.stet). Exactly the blocks of the failed racks are missing, and each is
@@ -104,8 +108,9 @@ These are proved:
 - **Moves** (src/spare_rules.stet, src/plan_rules.stet).
   - No rack takes more moved blocks than its room, and a failed rack takes none. If any block is
     rebuilt in its own rack, all the room in live racks has been used.
-  - No block moves to a rack when another with room left at its turn is less crowded. A move names
-    exactly the groups that already had a member there, in input order.
+  - No block moves to a rack when another that still has room is less crowded. Crowding is how many
+    members of each of the block's groups the rack holds by then, added up over those groups.
+  - A move's `crowds` are exactly its groups that already had a member there, in input order.
   - Clusters that differ only in spare room rebuild the same blocks in each wave, leave the same
     ones stuck, and have the same blocks in their knots.
 - **The standby rack** (src/main.stet, src/spare_rules.stet, src/plan_rules.stet). The rules for
@@ -115,23 +120,26 @@ These are proved:
   - While it has room left, a block only moves to another rack if that one is less crowded.
   - Clusters that differ only in their standby rack, or in having one, rebuild the same blocks in
     each wave, leave the same ones stuck, and have the same blocks in their knots.
-- **Waves** (src/plan_rules.stet). The waves that the text and the picture are given list each of
-  those repairs once, in its own wave, and no wave is empty. A repair reads just the other members
-  of its group, each of which survived or was rebuilt in an earlier wave, and its cross-rack reads
-  are marked and counted rightly. The rebuilt and stuck counts add up to the missing blocks.
-- **Totals** (src/plan_rules.stet). The two read totals count exactly the blocks that some repair
-  reads, and those that some repair in another rack reads, each of them once. Only a block's first
-  read is a new fetch, and the waves' new fetches add up to the first total.
+- **Waves** (src/plan_rules.stet). The plan lists each repair once, in its own wave, and no wave is
+  empty. A repair reads just the other members of its group, each of which survived or was rebuilt
+  in an earlier wave, and its cross-rack reads are marked and counted rightly. The rebuilt and stuck
+  counts add up to the missing blocks.
+- **Totals** (src/plan_rules.stet). The fetched total counts each block that is read, once. The
+  cross-rack total counts each block that is read from another rack, once. Only a block's first read
+  is a new fetch, and the waves' new fetches add up to the fetched total.
 - **Knots** (src/knot_rules.stet). Each stuck block is in exactly one knot, or is listed as in no
   group if it has none, and no other block is. A knot has every group of its blocks once, with that
   group's stuck members, which are all in the knot. No knot could be split without cutting a group.
 
-The proofs begin with the input's lines already split into words, and end at the plan. They rely on
-the claims of Stet's own libraries. The rest is only tested:
-- **Reading:** getting names from lines, `--failed` and `--standby`, putting blocks in their racks
-  and groups, accepting valid input, every message and line number, which mistake is reported first,
-  and the other refusals, such as that of a failure that ran into another line. Random clusters are
-  written out and read back, and every invisible character and kind of line break is tried.
+The rest is only tested:
+- **Reading.** Random clusters are written out and read back, and other tests try mistakes.
+  - Telling what kind each line is, skipping comments, and getting names and spare numbers from the
+    lines, `--failed` and `--standby`.
+  - Putting blocks in their racks and groups, and accepting valid input.
+  - The other refusals, every message and line number, and which mistake is reported first.
+  - Refusing odd line breaks and invisible characters. The tests try those that Unicode calls white
+    space or ignorable. A few other blank characters, such as U+FFFC and U+2800, are accepted, and
+    can split a rack in two (see REVIEWS.md).
 - **Breaking ties** between equally crowded racks other than the standby, and between equally cheap
   groups, which is compared with a slow model. That a standby with no room changes nothing is tested
   on random clusters.
@@ -139,7 +147,8 @@ the claims of Stet's own libraries. The rest is only tested:
   is compared with src/expected.tests on some 200 clusters, with and without spare room. That
   includes the counts in the `Spare room` line. Other tests check that nothing is hidden, that the
   SVG holds the shapes that were laid out, and that stuck blocks are never called lost. They
-  estimate the width of text, and no test opens the picture in a browser.
+  estimate the width of text, and no test opens the picture in a browser. Chromium draws a move
+  backwards if both racks have Hebrew or Arabic names (see REVIEWS.md).
 - **Files and exit codes,** and that reading and drawing end without a crash. test/large.py runs
   seven shapes of 50,000 blocks, and test/keeps_input.sh checks that `--out` spares the input.
 - **Speed.** test/growth.py checks that no awkward shape of 200,000 blocks that it tries takes much
