@@ -59,3 +59,50 @@ These follow the rules as written, but could hurt. Each exits with 0 and gives n
 - **Already settled by the owner, and seen again:** `r1` beside `r01`, or a Latin A beside a
   Cyrillic one, makes a plan that reads from the dead rack. And `sed … f | tmp/main - -o f` replaces
   the description with the picture.
+
+## 2027-01-09, a second look, at 4a6255b
+No new bug. The two above are still there, and each reaches a little further than was recorded.
+
+### What was tried
+- 1,500 random pictures, read by what is drawn where. Their 21,000 cards, with each read, badge,
+  warning and green wire, and their 30,000 knot wires all agreed with the text.
+- Twelve pictures whose labels Chromium measured, with long paths, 200 failed racks and room for a
+  billion. No label left its box or met another, except in Hindi and Thai. There were no fonts for
+  those, so that shows nothing either way.
+- Every Unicode character in a name. Each is refused, or comes back whole from a valid SVG file.
+  The 13,231 that can be decomposed name the same rack either way, in the file and in `--failed`.
+- 20,000 damaged copies of the examples. Each gave a valid picture, or exit 1 and no plan.
+- Named pipes, `/dev/stdout` appending to a log, closed streams, a private file, a 255-byte file
+  name, and an input replaced during a run. A run that is killed while saving keeps the old plan.
+- 23 shapes of size 400,000, such as trees, grids and reversed chains. The slowest took 1 s as text
+  and 5 s as SVG. In a hall like the ticket's, the standby took all 428 blocks.
+
+### More on the two bugs
+**1. U+FFF9, U+FFFA and U+FFFB are blank too.**
+
+    printf 'rack A: x\nrack A\xef\xbf\xb9: y\ngroup g: x y\nfailed: A\n' | tmp/main -
+
+- **Right answer:** exit 1 at line 2, by rule 12.
+- **What it did:** it draws two racks that read `A`, and rebuilds `x` from `y`, in the dead rack.
+- Of 39,000 accepted characters drawn after an `A` in Chromium, only these three, U+FFFC and U+2800
+  left no mark. Other fonts may have more.
+
+**2. One Hebrew name is enough to turn a move around,** if the new rack's name is a number.
+
+    printf 'rack א: x\nrack 2: b\nrack 3:\ngroup g: x b\nspare 3: 1\nfailed: א\n' | tmp/main -
+
+- **Right answer:** the card's arrow points from the failed rack to rack 3, by rule 10.
+- **What it did:** in Chromium, it points from rack 3 to the failed rack. So README.md's "if both
+  racks have Hebrew or Arabic names" is too narrow. A move from rack 1 to rack ג is drawn rightly.
+
+### For the owner to decide
+Each of these exits with 0 and gives no warning.
+- **A `#` before a rack's number drops its failure.** With racks `1` and `2`, `failed: #2` says
+  `No rack has failed`, and `failed: 1, #2` makes a plan that reads from rack 2. That follows the
+  rule for comments, but people do write numbers so. Should a `#` that touches the next word be
+  refused on a `failed:` line?
+- **A comment may hold control characters.** `printf '#\bfailed: A\n'` makes a line that a terminal
+  shows as `failed: A`, but the plan says `No rack has failed`. Does rule 12 cover that?
+- **`--out` replaces the file on standard input, if a header was read from it first,** as in
+  `{ read header; tmp/main - -o f; } < f`. It's like the `sed` case that the owner has settled, but
+  README.md says that the file that the input was read from is protected.
