@@ -94,6 +94,41 @@ test "a failure that ran into a rack's line isn't read as a block" with scenario
   })
 }
 
+test "a number that is written with a # isn't read as a comment" with scenarios {
+  (input, options, line_number) = each(
+    ("rack 1: x\nrack 2: y\ngroup g: x y\nfailed: 1, #2\n", "", 4),
+    ("rack 1: x\nrack 2: y\ngroup g: x y\nfailed: #2\n", "", 4),
+    ("failed:#2\nrack 1: x\nrack 2: y\ngroup g: x y\n", "--failed 1", 1),
+    ("rack A: 1\nrack B: 2\nrack C: 3\n\ngroup g: 1 2 #3\nfailed: A\n", "", 5),
+  )
+
+  advice = "write a number without #, or put a space after # to begin a comment"
+  with_tool(() => {
+    expect run_command("- --text {options}", input: input)
+      == refusal("line {line_number}: {advice}")
+  })
+}
+
+test "comments and names that only resemble a number with a # still get a plan" with scenarios {
+  input = "#2 is back\n  #3 too\nrack A: disk#3 #old\r\nrack B: osd:#7 # 2\tshelves\n"
+    + "group g: disk#3 osd:#7\nfailed: A #B"
+
+  stdout = """
+    Failed: rack A
+    1 block missing: 1 rebuilt in 1 wave, 0 stuck under this method
+    1 block fetched, 1 across racks (each block counts once)
+
+    Wave 1: 1 repair, 1 new fetch
+      disk#3 in rack A, by group g
+        from other racks: osd:#7
+
+    """
+
+  with_tool(() => {
+    expect run_command("- --text", input: input) == CommandResult { stdout }
+  })
+}
+
 test "a wrong spare line is refused with its number" with scenarios {
   (input, message) = each(
     (
