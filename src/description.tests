@@ -101,6 +101,30 @@ test "each mistake is reported with its line" {
   expect complaint_about([0xff]) == "the text isn't UTF-8"
 }
 
+const number_with_hash = "write a number without #, or put a space after # to begin a comment"
+
+test "a # before any number on any kind of line is refused, and never drops that number" {
+  head = each("failed", "rack 1", "group 2", "spare 3")
+  numbers = ["40", "5", "06"].first_items(each(1..=3)).join(each(" ", "\t", ",", ", "))
+  line = "{head}:{each("", " ", "\t")}{numbers}"
+  for at, byte in line.bytes {
+    if byte.is_digit() and not line[at - 1].is_digit() {
+      expect complaint_about("{line[..at]}#{line[at..]}") == number_with_hash
+    }
+  }
+}
+
+test "only a digit makes a comment look like a number, and only after other words" {
+  words = each("rack C:", "rack C: c1 ", "group h: a2 b1,", "spare B: 1\t", "failed: B ")
+  for c in "0123456789 ~#:,-+.AZaz/é\u{662}\u{ff12}".chars {
+    expect complaint_about("{words}#{c}2")
+      == if c is '0'..='9' { number_with_hash } else { "accepted" }
+    expect complaint_about("{words}# #{c}") == "accepted"
+    expect complaint_about("#{c}: {words}") == "accepted"
+    expect complaint_about(" \t#{c}") == "accepted"
+  }
+}
+
 test "spare room is one number in plain digits, even in a rack that failed" {
   rack = each("A", "B")
   for room in [
