@@ -12,6 +12,7 @@ pub type Problem =
   | odd_line_break
   | unprintable
   | invisible(Char)
+  | number_with_hash
   | bad_line
   | rack_in_two_cases(later: Text, earlier: Text)
   | block_placed_twice(block: Text, rack: Text)
@@ -38,6 +39,7 @@ fn Problem.message(self) -> Text {
     :odd_line_break => "lines have to end with LF or CR LF"
     :unprintable => "a name has a character that can't be printed"
     :invisible(c) => "a name has U+{Int(c).hex(4).upper_ascii()}, which can't be seen"
+    :number_with_hash => "write a number without #, or put a space after # to begin a comment"
     :bad_line =>
       "expected `rack NAME: BLOCKS`, `group NAME: BLOCKS`, `spare RACK: COUNT` or `failed: RACKS`"
     :rack_in_two_cases(later, earlier) => "rack {later} differs from rack {earlier} only in case"
@@ -159,6 +161,9 @@ fn parse_line(line: [u8], line_number: Int) -> Statement? {
 
   text = words.utf8() else fail Problem.not_utf8
   if text.is_blank() { return none }
+
+  // Otherwise `failed: 1, #2` would quietly leave rack 2 up.
+  if comment.get(1) is some(first) and first.is_digit() { fail Problem.number_with_hash }
 
   (head, some(tail)) = text.cut(':') else fail Problem.bad_line
   subject: Subject = match names_in(head) {
