@@ -702,6 +702,18 @@ test "a no-break space after a rack's name doesn't hide its blocks from a failur
   expect cluster_for(pasted, []) fails :bad_description(_)
 }
 
+test "a blank character in a name is refused with its code" with scenarios {
+  code = each("FFFC", "2800", "FFF9", "FFFA", "FFFB", "1D159")
+  blank = Char(u32(code.parse_digits(16) else panic("{code}")))
+  split = "rack A: x\nrack A{blank}: y\ngroup g: x y\nfailed: A\n"
+  in_group = "rack A: x # \u{fffc} is fine here\nrack B: y\ngroup g{blank}: x y\nfailed: A\n"
+  problem = "a name has U+{code}, which can't be seen"
+  with_tool(() => {
+    expect run_command("- --text", input: split) == refusal("line 2: {problem}")
+    expect run_command("-", input: in_group) == refusal("line 3: {problem}")
+  })
+}
+
 test "a wrong option exits with 2, and draws nothing" with scenarios {
   with_tool(() => {
     refused = run_command(each("in --fail-rack A", "in --failed", "in --standby", "--text"))
