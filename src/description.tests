@@ -209,6 +209,42 @@ test "no character that can't be seen hides a block from its rack's failure" {
   }
 }
 
+// These are the characters that README.md says a name can't have.
+fn refused_in_names() -> Set<Char> {
+  var refused =
+    Set.of("\u{2800}\u{fff9}\u{fffa}\u{fffb}\u{fffc}\u{1d159}\u{fffe}\u{ffff}".char_list())
+  for property in ["Cc", "White_Space", "Default_Ignorable_Code_Point"] {
+    refused.extend(chars_with(property))
+  }
+
+  for code in 0x10fe80..=0x10feff { refused.add(Char(u32(code))) }
+  refused
+}
+
+test "of all Unicode's characters, a name may have just those that README.md allows" {
+  set_time_limit(120s)
+  refused = refused_in_names()
+  var misjudged = List<Text>()
+  for code in 0..=0x10ffff {
+    c = Char.of(u32(code)) else continue
+    if c is ' ' | '\t' | ',' { continue }
+
+    name_count = names_in("A{c}B").size catch _ { 0 }
+    if (name_count == 0) != refused.has(c) { misjudged.push(code.hex(4)) }
+  }
+
+  expect misjudged == []
+}
+
+test "a character that can't be seen is refused in every place that a name can be" {
+  line =
+    each("rack C_:", "rack C: _", "group _h: a2 b1", "group h: a2 b_1", "spare B_: 1", "failed: _B")
+  for c in refused_in_names() {
+    if c is ' ' | '\t' | '\n' { continue }
+    expect complaint_about(line.replace("_", "{c}") + " # end").starts_with("a name has ")
+  }
+}
+
 test "a letter is the same letter however Unicode spells it" {
   for c in chars_with("Letter") {
     (whole, parts) = ("{c}", unicode.nfd("{c}"))
