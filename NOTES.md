@@ -26,7 +26,8 @@
 10. The text and the picture say what the plan does, in every name, number and wire.
 11. Every cluster that is accepted gets a plan, in time that grows about as its size does, or if
     live racks have spare room, no faster than its size times their number.
-12. A character that can't be seen never splits a rack in two, or hides a line.
+12. A character that can't be seen never splits a rack in two, or hides a line. README.md lists
+    those characters, and a font may draw others as blank.
 13. `--out` never replaces FILE, or a file that holds exactly the input.
 14. An input that is refused prints no plan, and neither makes nor changes the file that `--out`
     names.
@@ -80,9 +81,7 @@
   spelling, whether or not either has failed. Blocks and groups may differ only in case, and
   `failed:` and `--failed` need a rack's exact name.
 - These are refused: a block that is placed twice, a member that is in no rack or is listed twice, a
-  group with fewer than two members, two groups with one name, a failed rack that doesn't exist, and
-  a name with a character that can't be printed or seen, such as a no-break space or a zero-width
-  joiner.
+  group with fewer than two members, two groups with one name, and a failed rack that doesn't exist.
 - A spare line is refused if it names no rack exactly, if its rack already has one, or if it has
   anything but one number from 0 to 1000000000 in plain digits. That holds for a failed rack's too.
   Leading zeros are allowed, but a sign or a comma isn't, even in `5,`.

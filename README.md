@@ -33,6 +33,14 @@ Z. No other likeness is guessed at: a Latin A and a Cyrillic А, `r1` and `r01`,
 separate racks, and one stays up when the other fails. A block's name can't begin with `failed:`,
 which is taken for a failure that ran into the line before it.
 
+A name is refused if it has any of these characters:
+- A control character, or one that Unicode calls white space or default ignorable, such as a
+  no-break space, a zero-width joiner or a mark that changes the direction of text.
+- The blanks U+2800, U+FFF9 to U+FFFC and U+1D159.
+- U+FFFE, U+FFFF, or U+10FE80 to U+10FEFF, which can't be printed.
+
+A font may draw other characters as blank. Those are accepted, so two racks can still look alike.
+
 `--out` protects only this run's input: the file that it was read from, or one that holds exactly the
 same bytes. It replaces any other file that it names, even a description. So
 `sed s/x/y/ f | out/repair-cascade - -o f` replaces `f` with the picture if sed changed anything.
@@ -142,9 +150,9 @@ The rest is only tested:
     lines, `--failed` and `--standby`.
   - Putting blocks in their racks and groups, and accepting valid input.
   - The other refusals, every message and line number, and which mistake is reported first.
-  - Refusing odd line breaks and invisible characters. The tests try those that Unicode calls white
-    space or ignorable. A few other blank characters, such as U+FFFC and U+2800, are accepted, and
-    can split a rack in two (see REVIEWS.md).
+  - Refusing odd line breaks and invisible characters. Every character in Unicode is tried in a
+    name. slow/blank_names.py, which is run by hand, looks for any that is accepted and that
+    Chromium draws as blank with the machine's fonts.
 - **Breaking ties** between equally crowded racks other than the standby, and between equally cheap
   groups, which is compared with a slow model. That a standby with no room changes nothing is tested
   on random clusters.

@@ -215,7 +215,7 @@ fn names_in(text: Str) -> List<Text> {
   for name in text.split_in(separators) {
     for c in name.chars {
       if is_unprintable(c) { fail Problem.unprintable }
-      if c.is_space() or unicode.is_default_ignorable(c) { fail Problem.invisible(c) }
+      if is_invisible(c) { fail Problem.invisible(c) }
     }
 
     if not name.is_empty() { names.push(unicode.nfc(name)) }
@@ -226,6 +226,12 @@ fn names_in(text: Str) -> List<Text> {
 
 // An SVG file can't hold U+FFFE or U+FFFF, even escaped.
 fn is_unprintable(c: Char) -> Bool { c.is_unsafe_to_print() or Int(c) is 0xfffe | 0xffff }
+
+// No property in Unicode marks the empty Braille pattern, the three annotation marks, the stand-in
+// for an object or the null notehead, but fonts draw them as blanks too.
+fn is_invisible(c: Char) -> Bool {
+  c.is_space() or unicode.is_default_ignorable(c) or Int(c) is 0x2800 | 0xfff9..=0xfffc | 0x1d159
+}
 
 // A cluster as it's being read.
 type Draft {
