@@ -714,6 +714,29 @@ test "a blank character in a name is refused with its code" with scenarios {
   })
 }
 
+test "the text has a right-to-left name just as it was written" with scenarios {
+  alef = "\u{5d0}"
+  input = "rack {alef}: x\nrack 2: b\nrack 3:\ngroup g: x b\nspare 3: 1\nfailed: {alef}\n"
+  stdout = """
+    Failed: rack {alef}
+    1 block missing: 1 rebuilt in 1 wave, 0 stuck under this method
+    1 block fetched, 1 across racks (each block counts once)
+    Spare room: 1 moved, 0 of them crowded, 0 with no room
+
+    Wave 1: 1 repair, 1 new fetch
+      x from rack {alef} to rack 3, by group g
+        from other racks: b
+
+    Spare room used
+      rack 3: 1 of 1
+
+    """
+
+  with_tool(() => {
+    expect run_command("- --text", input: input) == CommandResult { stdout }
+  })
+}
+
 test "a wrong option exits with 2, and draws nothing" with scenarios {
   with_tool(() => {
     refused = run_command(each("in --fail-rack A", "in --failed", "in --standby", "--text"))
