@@ -41,6 +41,8 @@
 20. While the standby rack has room left, a rebuilt block goes elsewhere only to be less crowded.
 21. Naming a standby rack never changes which blocks are rebuilt in which wave, or the knots.
 22. Without `--standby`, no rack is a standby, and nothing of one shows in the text or the picture.
+23. As drawn, each move has its old rack on the left and its new one on the right, whatever their
+    names. No name changes the order of the names and words around it in the picture.
 
 ## Other rules that a user would notice
 - A rebuilt block moves to a live rack with room left, and uses one place. Repairs choose wave by
@@ -86,6 +88,9 @@
   anything but one number from 0 to 1000000000 in plain digits. That holds for a failed rack's too.
   Leading zeros are allowed, but a sign or a comma isn't, even in `5,`.
 - Only a line that begins with `spare` gives room, so `rack A: a spare B:5` has three blocks.
+- In the SVG file, a name with a character of a right-to-left script is between the unseen marks
+  U+2068 and U+2069, which may come along if it's copied. Arabic digits count, but Persian ones
+  don't. The text has no such marks, so a terminal may reorder its names.
 - An accented letter is the same whether it's written as one character or two.
 - An input with no `rack` line is refused, with no line number, even if `--failed` is given. A
   mistake on a line is reported first.

@@ -57,6 +57,9 @@ with 2 for a wrong option or a file that can't be read, and with 3 if the output
 - **Knots** join each stuck block to its groups. They're stuck under this method only. Solving
   several groups together, or another copy, may still recover them.
 
+A name with right-to-left characters, such as Hebrew or Arabic, reads in the direction of its first
+letter. The names and words around it stay in order from left to right.
+
 A read is cross-rack if its block is outside the rack where the repair is made. NOTES.md has the
 choices that the spec left open.
 
@@ -160,8 +163,8 @@ The rest is only tested:
   is compared with src/expected.tests on some 200 clusters, with and without spare room. That
   includes the counts in the `Spare room` line. Other tests check that nothing is hidden, that the
   SVG holds the shapes that were laid out, and that stuck blocks are never called lost. They
-  estimate the width of text, and no test opens the picture in a browser. Chromium draws a move
-  backwards if both racks have Hebrew or Arabic names (see REVIEWS.md).
+  estimate the width of text. test/reading_order.py checks in Chromium, if that's installed, that
+  right-to-left names turn no move around and reorder no words. No other viewer is tried.
 - **Files and exit codes,** and that reading and drawing end without a crash. test/large.py runs
   seven shapes of 50,000 blocks, and test/keeps_input.sh checks that `--out` spares the input.
 - **Speed.** test/growth.py checks that no awkward shape of 200,000 blocks that it tries takes much

@@ -36,7 +36,7 @@ fn element(shape: Shape) -> Html {
       // This centers the capitals, which are about 0.72 of the font's size.
       baseline = rect.y + (rect.height * 50 + font.size * 36 + 50) / 100
       """
-        <text class="{font}" x="{rect.x}" y="{baseline}" font-size="{font.size}">{text}</text>
+        <text class="{font}" x="{rect.x}" y="{baseline}" font-size="{font.size}">{with_names_isolated(text)}</text>
 
         """
     }
@@ -57,4 +57,35 @@ fn element(shape: Shape) -> Html {
         """
     }
   }
+}
+
+// A right-to-left name would take the commas, arrows and numbers beside it along in its own
+// direction. Between these two marks, it reads its own way and leaves the rest in order.
+const first_strong_isolate = '\u{2068}'
+const pop_isolate = '\u{2069}'
+
+// No name has a space or a comma, and a label puts one of those between a name and anything else.
+fn with_names_isolated(label: Str) -> Text {
+  if not has_right_to_left(label) { return label }
+  label.split(' ').map(word => word.split(',').map(name => isolated(name)).join(",")).join(" ")
+}
+
+fn isolated(name: Str) -> Text {
+  if has_right_to_left(name) { "{first_strong_isolate}{name}{pop_isolate}" } else { name }
+}
+
+fn has_right_to_left(text: Str) -> Bool {
+  not text.is_ascii() and text.chars.any(c => is_right_to_left(Int(c)))
+}
+
+// These are the areas that Unicode keeps for right-to-left scripts. Arabic digits count, since they
+// turn what is between them as letters do, but the Persian ones at U+06F0 don't.
+table is_right_to_left(code: Int) -> Bool {
+  0x0590..=0x06ef   => true
+  0x06fa..=0x08ff   => true
+  0xfb1d..=0xfdff   => true
+  0xfe70..=0xfeff   => true
+  0x10800..=0x10fff => true
+  0x1e800..=0x1efff => true
+  else              => false
 }

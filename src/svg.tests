@@ -1,7 +1,8 @@
+import ./cluster { Block, Cluster, Group, Rack }
 import ./figure { Font, Point, Rect, Skin, Stroke, box }
 import ./picture
 import ./plan { Plan }
-import ./samples { cluster_of, random_cluster, random_cluster_with_room }
+import ./samples { cluster_of, each_cluster, random_cluster, random_cluster_with_room }
 
 fn between(text: Str, opening: Str, closing: Str) -> Text {
   (_, some(rest)) = text.cut_text(opening) else panic("no {opening} in {text}")
@@ -73,6 +74,30 @@ test "the file holds the page's shapes, in order and in their places" {
 
 test "a name that looks like markup reads back as it was" {
   plan = Plan(cluster_of("rack <A>: <b>&lt 磁盘; failed: <A>; group </text>: <b>&lt 磁盘"))
+  expect figure_in(picture.svg_of(plan)) == picture.page_of(plan)
+}
+
+fn svg_with_names_between(first: Str, last: Str, plain: Cluster) -> Text {
+  picture.svg_of(Plan(Cluster {
+    racks: plain.racks.map(rack => Rack { ..rack, name: "{first}{rack.name}{last}" }),
+    blocks: plain.blocks.map(block => Block { ..block, name: "{first}{block.name}{last}" }),
+    groups: plain.groups.map(group => Group { ..group, name: "{first}{group.name}{last}" }),
+  }))
+}
+
+// test/reading_order.py checks how a browser draws these marks.
+test "each right-to-left name is isolated whole, and nothing else in the file changes" {
+  plain = each_cluster(50)
+  (first, last) = each(("\u{5d0}", "-"), ("(", "\u{631}"), ("\u{661}", "\u{1e900}"))
+  expect svg_with_names_between(first, last, plain)
+    == svg_with_names_between("é", "ü", plain)
+      .replace("é", "\u{2068}{first}")
+      .replace("ü", "{last}\u{2069}")
+}
+
+test "a name with no right-to-left character gets no marks" {
+  name = each("é", "Ω", "я", "\u{561}", "\u{6f0}\u{6f9}", "\u{905}", "磁盘", "\u{1f600}", "a→b")
+  plan = Plan(cluster_of("rack {name}: {name}; failed: {name}"))
   expect figure_in(picture.svg_of(plan)) == picture.page_of(plan)
 }
 
