@@ -32,6 +32,13 @@ for route in by_{name,link,device,redirect,two_way_redirect,pipe,substitution}; 
   $route -o /dev/stdout | cmp -s - picture || complain "$route: a pipe wasn't written"
 done
 
+# What is left of standard input is then only a part of its file.
+{ echo '# hall 2'; cat original; } > headed
+cp headed in
+{ read -r _; "$PROGRAM" - -o in 2> err; } < in
+[ $? = 2 ] && grep -q -- '--out would overwrite the input' err && cmp -s in headed ||
+  complain "a description wasn't kept after its header was read"
+
 # An empty file, as from mktemp, is replaced like any other.
 : > empty
 by_pipe -o empty && cmp -s empty picture || complain "an empty file wasn't replaced"
