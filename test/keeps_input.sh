@@ -32,12 +32,42 @@ for route in by_{name,link,device,redirect,two_way_redirect,pipe,substitution}; 
   $route -o /dev/stdout | cmp -s - picture || complain "$route: a pipe wasn't written"
 done
 
-# What is left of standard input is then only a part of its file.
-{ echo '# hall 2'; cat original; } > headed
-cp headed in
-{ read -r _; "$PROGRAM" - -o in 2> err; } < in
-[ $? = 2 ] && grep -q -- '--out would overwrite the input' err && cmp -s in headed ||
-  complain "a description wasn't kept after its header was read"
+# These read some bytes of standard input first. What is left may be a description, a mistake or
+# nothing at all.
+run_after() { dd bs=1 count="$1" of=/dev/null 2> /dev/null; "$PROGRAM" - "${@:2}"; }
+after_redirect() { run_after "$@" < in; }
+after_two_way_redirect() { run_after "$@" <> in; }
+after_link() { run_after "$@" < soft; }
+after_removal() { { rm gone; run_after "$@"; } < gone; }
+
+header='# hall 2'
+{ echo "$header"; cat original; } > headed
+for route in after_{redirect,two_way_redirect,link,removal}; do
+  for out in in ./in soft hard /dev/stdin; do
+    for count in $(seq 0 "$(wc -c < headed)"); do
+      rm -f in soft hard gone
+      cp headed in && ln -s in soft && ln in hard && ln in gone
+      $route "$count" -o "$out" > printed 2> err
+      [ $? = 2 ] && grep -q -- '--out would overwrite the input' err && [ ! -s printed ] &&
+        cmp -s in headed && cmp -s hard headed ||
+        { complain "$route $count -o $out: the description wasn't kept"; break; }
+    done
+  done
+
+  # A copy of the whole file is neither the file that was read, nor the same bytes as the input.
+  rm -f in gone && cp headed in && ln in gone && cp headed other
+  $route $((${#header} + 1)) -o other && cmp -s other picture && cmp -s in headed ||
+    complain "$route: another file wasn't replaced"
+done
+
+# A terminal is both standard input and the output, but it has nothing to overwrite.
+python3 - << 'END' || complain "a terminal wasn't written"
+import os, pty, subprocess
+keyboard, terminal = pty.openpty()
+os.write(keyboard, b"rack A:\n\x04")
+command = [os.environ["PROGRAM"], "-", "--text", "-o", os.ttyname(terminal)]
+subprocess.run(command, stdin=terminal, check=True, timeout=60)
+END
 
 # An empty file, as from mktemp, is replaced like any other.
 : > empty
