@@ -28,7 +28,8 @@
     live racks have spare room, no faster than its size times their number.
 12. A character that can't be seen never splits a rack in two, or hides a line. README.md lists
     those characters, and a font may draw others as blank.
-13. `--out` never replaces FILE, or a file that holds exactly the input.
+13. `--out` never replaces the file that the input was read from, by name or as standard input, or
+    a file that holds exactly the input.
 14. An input that is refused prints no plan, and neither makes nor changes the file that `--out`
     names.
 15. Every cluster that is accepted has a rack, and no two racks whose names differ only in the case
@@ -97,3 +98,5 @@
 - A rack with no blocks isn't a mistake. Nor is a cluster with no failed rack, whose plan says that
   no rack has failed.
 - `--out` protects only this run's input. It replaces any other file that it names, all at once.
+- If FILE is `-` and standard input is the regular file that `--out` names, that is reported ahead
+  of any mistake in the input or in a rack's name. Other clashes with `--out` are reported last.

@@ -42,7 +42,9 @@ A name is refused if it has any of these characters:
 A font may draw other characters as blank. Those are accepted, so two racks can still look alike.
 
 `--out` protects only this run's input: the file that it was read from, or one that holds exactly the
-same bytes. It replaces any other file that it names, even a description. So
+same bytes. That includes the file on standard input, however much of it was read before, as in
+`{ read header; out/repair-cascade - -o f; } < f`. It replaces any other file that it names, even a
+description, and a pipe doesn't say which file fed it. So
 `sed s/x/y/ f | out/repair-cascade - -o f` replaces `f` with the picture if sed changed anything.
 
 It exits with 0 if it made a plan, even one with stuck blocks, with 1 for a mistake in the input,

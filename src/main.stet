@@ -1,7 +1,7 @@
 // The command: reads a cluster's description, and draws the plan to repair it.
 import cli
 import io
-import system
+import system { Stdin }
 import unicode
 import ./cluster { Cluster, has_rack, has_standby, is_with_failed }
 import ./description
@@ -26,6 +26,8 @@ Options is cli.Cli {
 // The ways that a run can fail. Each one holds the message for the user.
 type Failure = bad_description(Text) | bad_option(Text) | read_failed(Text) | write_failed(Text)
 
+const would_overwrite = "--out would overwrite the input"
+
 // Nothing is printed or saved unless the input was accepted, and described at least one rack.
 claim before io.save_or_print(_, _) {
   any cluster_for(_, _, _) returned cluster { not cluster.racks.is_empty() }
@@ -48,10 +50,27 @@ fn run(options: Options) {
     }
   }
 
+  // This goes first, since what is left of a file that was partly read may not be a description.
+  if options.file.path() is none and options.out is some(out) and is_on_stdin(out.path()) {
+    fail Failure.bad_option(would_overwrite)
+  }
+
   described = read_input(options.file)
   plan = Plan(cluster_for(described, options.failed, options.standby))
   output = if options.text { report.text_of(plan) } else { picture.svg_of(plan) }
   write_output(options, described, output) catch io.Error(e) { fail Failure.write_failed("{e}") }
+}
+
+// Returns true if `target` is a regular file, and standard input is redirected from it.
+fn is_on_stdin(target: Path) -> Bool {
+  // A target that can't be looked at is reported by write_output, after any mistake in the input.
+  found = io.stat(target) catch _ { none }
+  some(stat) = found else return false
+  if stat.kind is not :file { return false }
+
+  // This needs no access to the file's folder, but only answers while none of it has been read.
+  if Stdin.stat_file() is :ok(source) { return source.is_same_file(stat) }
+  io.is_same_file(target, "/dev/stdin") catch e { fail Failure.read_failed("{e}") }
 }
 
 fn read_input(file: cli.FileOrDash) -> List<u8> {
@@ -112,7 +131,7 @@ fn rack_name(typed: Str) -> Text { unicode.nfc(typed.trim()) }
 fn write_output(options: Options, input: [u8], output: Str) {
   out = options.out?.path()
   if out is some(target) and is_the_input(target, options.file, input) {
-    fail Failure.bad_option("--out would overwrite the input")
+    fail Failure.bad_option(would_overwrite)
   }
 
   io.save_or_print(out, add => add(output))
