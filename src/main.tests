@@ -714,6 +714,13 @@ test "a blank character in a name is refused with its code" with scenarios {
   })
 }
 
+test "a comment can't pass for a failure by rubbing out its #" with scenarios {
+  with_tool(() => {
+    expect run_command("- --text", input: "rack A: a\nrack B: b\ngroup g: a b\n#\u{8}failed: A\n")
+      == refusal("line 4: a comment has a character that can't be printed")
+  })
+}
+
 test "the text has a right-to-left name just as it was written" with scenarios {
   alef = "\u{5d0}"
   input = "rack {alef}: x\nrack 2: b\nrack 3:\ngroup g: x b\nspare 3: 1\nfailed: {alef}\n"
