@@ -297,6 +297,39 @@ test "no line is lost or joined to the one before it, whatever ends that one" {
   expect cluster == parse(sample)
 }
 
+test "no ASCII control character is accepted anywhere, but for tabs and the ends of lines" {
+  text = "# hall 2\nrack A: a1 # old\nrack B:#\nrack B: b1\n\ngroup g: a1 b1 #x\nspare B: 1 # y\nfailed: A"
+  for code in 0..128 {
+    if code is 0x20..=0x7e | 9 | 10 { continue }
+
+    for at in 0..=text.size {
+      is_at_an_end = text[..at].last_bytes(1) is "" | "\n" or text[at..].first_bytes(1) is "" | "\n"
+      damaged = "{text[..at]}{Char(u8(code))}{text[at..]}"
+      if code is 12 | 13 and is_at_an_end {
+        expect parse(damaged) == parse(text)
+      } else {
+        line_number = text[..at].count("\n") + 1
+        expect parse(damaged) fails Mistake { line_number: some(found), .. }
+          and found == line_number
+      }
+    }
+  }
+}
+
+test "a comment may have any byte but an ASCII control character, and may have tabs" {
+  words = each("", "rack C: c1 ", "group h: a2 b1 ", "spare B: 1 ", "failed:")
+  for code in 0..256 {
+    expected = match code {
+      10 => continue
+      11..=13 => "lines have to end with LF or CR LF"
+      0..=8 | 14..=31 | 127 => "a comment has a character that can't be printed"
+      else => "accepted"
+    }
+
+    expect complaint_about(concat(["{words}# a", [u8(code)], "b"])) == expected
+  }
+}
+
 test "a failure that runs into any kind of line is refused, and never lost" {
   line = each(
     "rack C:",
