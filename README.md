@@ -26,7 +26,7 @@ The input is a file, or `-` for standard input, with these lines in any order:
 A `#` at the start of a word begins a comment, so `failed: A #B` fails only A. After other words, a
 comment can't begin with `#` and a digit, 0 to 9, since the `#2` in `failed: 1, #2` could be meant as
 a rack. Write `2` for the rack, or `# 2` for a comment. A whole line such as `#2 is back` is a comment,
-and `disk#3` and `osd:#7` are names.
+and `disk#3` and `osd:#7` are names. A comment can't have an ASCII control character, except a tab.
 
 An input with no racks is refused, and so are two racks whose names differ only in the case of A to
 Z. No other likeness is guessed at: a Latin A and a Cyrillic А, `r1` and `r01`, or `É` and `é` make

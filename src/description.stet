@@ -12,6 +12,7 @@ pub type Problem =
   | odd_line_break
   | unprintable
   | invisible(Char)
+  | unprintable_comment
   | number_with_hash
   | bad_line
   | rack_in_two_cases(later: Text, earlier: Text)
@@ -39,6 +40,7 @@ fn Problem.message(self) -> Text {
     :odd_line_break => "lines have to end with LF or CR LF"
     :unprintable => "a name has a character that can't be printed"
     :invisible(c) => "a name has U+{Int(c).hex(4).upper_ascii()}, which can't be seen"
+    :unprintable_comment => "a comment has a character that can't be printed"
     :number_with_hash => "write a number without #, or put a space after # to begin a comment"
     :bad_line =>
       "expected `rack NAME: BLOCKS`, `group NAME: BLOCKS`, `spare RACK: COUNT` or `failed: RACKS`"
@@ -66,6 +68,9 @@ const byte_order_mark = "\u{feff}"
 
 // An editor may begin a new line at one of these, so a comment mustn't hide what follows it.
 const odd_line_breaks = ["\r", "\u{b}", "\u{c}", "\u{85}", "\u{2028}", "\u{2029}"]
+
+// A terminal acts on these, so a comment with a backspace in it could show as some other line.
+const controls = ascii_set_where(byte => byte is 0..=0x1f | 0x7f).without("\t")
 
 pub fn parse(input: [u8]) -> Cluster {
   claim if succeeds { marks_the_failed_racks(result.racks, statements_in(input)) }
@@ -160,6 +165,7 @@ fn parse_line(line: [u8], line_number: Int) -> Statement? {
   if odd_line_breaks.any(mark => comment.contains(mark)) { fail Problem.odd_line_break }
 
   text = words.utf8() else fail Problem.not_utf8
+  if comment.find_in(controls) is not none { fail Problem.unprintable_comment }
   if text.is_blank() { return none }
 
   // Otherwise `failed: 1, #2` would quietly leave rack 2 up.

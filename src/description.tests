@@ -303,9 +303,12 @@ test "no ASCII control character is accepted anywhere, but for tabs and the ends
     if code is 0x20..=0x7e | 9 | 10 { continue }
 
     for at in 0..=text.size {
-      is_at_an_end = text[..at].last_bytes(1) is "" | "\n" or text[at..].first_bytes(1) is "" | "\n"
+      is_first = text[..at].last_bytes(1) is "" | "\n"
+      is_last = text[at..].first_bytes(1) is "" | "\n"
       damaged = "{text[..at]}{Char(u8(code))}{text[at..]}"
-      if code is 12 | 13 and is_at_an_end {
+
+      // A form feed or a CR may be at either end of a line, and a vertical tab may be a blank line.
+      if (code is 12 | 13 and (is_first or is_last)) or (code == 11 and is_first and is_last) {
         expect parse(damaged) == parse(text)
       } else {
         line_number = text[..at].count("\n") + 1
