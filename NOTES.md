@@ -1,12 +1,7 @@
 # Notes
 
 ## Open questions about the spec
-- **Should the standby rack take a block even when another rack with room is less crowded?** Here it
-  doesn't. The ticket for `--standby` says to fill that rack first, whatever the reads, the room or
-  the order of the racks, but it doesn't name crowding, so rule 17 stands. If `x` and `y` share a
-  group and `x` has moved to the standby, `y` goes to a rack with room that holds no member of its
-  groups, if there is one. So the standby may keep some room while other racks take blocks. Filling
-  it regardless would let its failure take two members of a group where that could be avoided.
+None.
 
 ## Rules that must always hold
 1. A repair uses a group only when exactly one member is still missing. It never reads a block

@@ -24,22 +24,27 @@ The input is a file, or `-` for standard input, with these lines in any order:
     failed: A
 
 A `#` at the start of a word begins a comment, so `failed: A #B` fails only A. After other words, a
-comment can't begin with `#` and a digit, 0 to 9, since the `#2` in `failed: 1, #2` could be meant as
-a rack. Write `2` for the rack, or `# 2` for a comment. A whole line such as `#2 is back` is a comment,
-and `disk#3` and `osd:#7` are names. A comment can't have an ASCII control character, except a tab.
+comment can't begin with `#` and a digit, 0 to 9, since the `#2` in `failed: 1, #2` could be meant
+as a rack. Write `2` for the rack, or `# 2` for a comment. A whole line such as `#2 is back` is a
+comment, and `disk#3` and `osd:#7` are names. An ASCII control character in a comment is refused,
+unless it's a tab.
 
 An input with no racks is refused, and so are two racks whose names differ only in the case of A to
 Z. No other likeness is guessed at: a Latin A and a Cyrillic А, `r1` and `r01`, or `É` and `é` make
 separate racks, and one stays up when the other fails. A block's name can't begin with `failed:`,
 which is taken for a failure that ran into the line before it.
 
-A name is refused if it has any of these characters:
+Spaces, tabs and commas separate names. A name is refused if it has any of these characters:
 - A control character, or one that Unicode calls white space or default ignorable, such as a
   no-break space, a zero-width joiner or a mark that changes the direction of text.
 - The blanks U+2800, U+FFF9 to U+FFFC and U+1D159.
 - U+FFFE, U+FFFF, or U+10FE80 to U+10FEFF, which can't be printed.
 
 A font may draw other characters as blank. Those are accepted, so two racks can still look alike.
+
+An input that was cut short, or files that were joined without a line end, can't always be told from
+a valid input, and the plan can then be wrong. If `group g: a b c` is cut to `group g: a b`, `a` is
+rebuilt from `b` alone. If `failed: A` is joined to a last line of `# end`, no rack has failed.
 
 `--out` protects only this run's input: the file that it was read from, or one that holds exactly the
 same bytes. That includes the file on standard input, however much of it was read before, as in
@@ -151,8 +156,8 @@ These are proved:
 
 The rest is only tested:
 - **Reading.** Random clusters are written out and read back, and other tests try mistakes.
-  - Telling what kind each line is, skipping comments, and getting names and spare numbers from the
-    lines, `--failed` and `--standby`.
+  - Telling what kind each line is, skipping or refusing comments, and getting names and spare
+    numbers from the lines, `--failed` and `--standby`.
   - Putting blocks in their racks and groups, and accepting valid input.
   - The other refusals, every message and line number, and which mistake is reported first.
   - Refusing odd line breaks and invisible characters. Every character in Unicode is tried in a
@@ -169,6 +174,8 @@ The rest is only tested:
   right-to-left names turn no move around and reorder no words. No other viewer is tried.
 - **Files and exit codes,** and that reading and drawing end without a crash. test/large.py runs
   seven shapes of 50,000 blocks, and test/keeps_input.sh checks that `--out` spares the input.
+  Once some of standard input has been read, its file is found through /dev/stdin, which has only
+  been tried on Linux.
 - **Speed.** test/growth.py checks that no awkward shape of 200,000 blocks that it tries takes much
   longer to plan than a plain one, with room in up to four racks.
 
