@@ -19,6 +19,25 @@ fn with_tool(scene: fn()) {
   scenarios.run(main, autostart: false, files: [("in", mirror)], scene)
 }
 
+fn refusal(exit_code: u8, message: Str) -> CommandResult {
+  CommandResult { exit_code, stderr: "repair-cascade: {message}\n" }
+}
+
+// Expects `--text` to print just this for the input, and to exit with 0.
+fn expect_text(input: Str, stdout: Str, options: Str = "") {
+  expect_result(input, options, CommandResult { stdout })
+}
+
+fn expect_mistake(input: Str, message: Str, options: Str = "") {
+  expect_result(input, options, refusal(1, message))
+}
+
+fn expect_result(input: Str, options: Str, wanted: CommandResult) {
+  with_tool(() => {
+    expect run_command("- --text {options}", input: input) == wanted
+  })
+}
+
 test "reads a file or standard input" with scenarios {
   with_tool(() => {
     expect run_command("in --text") == CommandResult { stdout: mirror_report }
@@ -30,29 +49,25 @@ test "reads a file or standard input" with scenarios {
 test "a mistake in the description exits with 1, and an unreadable file with 2" with scenarios {
   with_tool(() => {
     expect run_command("-", input: "rack A: a\nfailed: B")
-      == CommandResult { exit_code: 1, stderr: "repair-cascade: line 2: there is no rack B\n" }
-    expect run_command("x")
-      == CommandResult { exit_code: 2, stderr: "repair-cascade: \"x\": no such file or folder\n" }
+      == refusal(1, "line 2: there is no rack B")
+    expect run_command("x") == refusal(2, "\"x\": no such file or folder")
   })
-}
-
-fn refusal(message: Str) -> CommandResult {
-  CommandResult { exit_code: 1, stderr: "repair-cascade: {message}\n" }
 }
 
 test "an input with no racks is refused, with or without --failed" with scenarios {
   input = each("", "\u{feff}", " \r\n\n", "# rack A: a", "# exported inventory\n\nfailed:\n")
   options = each("", "--text", "--text --failed A")
   scenarios.run(main, autostart: false, files: [("cluster.txt", input)], () => {
-    expect run_command("- {options}", input: input) == refusal("the input has no racks")
-    expect run_command("cluster.txt {options}") == refusal("the input has no racks")
+    expect run_command("- {options}", input: input) == refusal(1, "the input has no racks")
+    expect run_command("cluster.txt {options}") == refusal(1, "the input has no racks")
   })
 }
 
 test "a mistake on a line is reported ahead of the lack of racks" with scenarios {
   with_tool(() => {
-    expect run_command("- --text", input: "failed: A\n") == refusal("line 1: there is no rack A")
-    expect run_command("-", input: "\ngroup g: a b") == refusal("line 2: block a isn't in any rack")
+    expect run_command("- --text", input: "failed: A\n") == refusal(1, "line 1: there is no rack A")
+    expect run_command("-", input: "\ngroup g: a b")
+      == refusal(1, "line 2: block a isn't in any rack")
   })
 }
 
@@ -64,9 +79,7 @@ test "a rack with no blocks and no failure is enough for a plan" with scenarios 
 
     """
 
-  with_tool(() => {
-    expect run_command("- --text", input: "rack A:\n") == CommandResult { stdout: all_clear }
-  })
+  expect_text("rack A:\n", all_clear)
 }
 
 test "a rack that is typed in two cases is refused at its later spelling" with scenarios {
@@ -81,17 +94,12 @@ test "a rack that is typed in two cases is refused at its later spelling" with s
     ),
   )
 
-  with_tool(() => {
-    expect run_command("- --text", input: input) == refusal(message)
-  })
+  expect_mistake(input, message)
 }
 
 test "a failure that ran into a rack's line isn't read as a block" with scenarios {
-  with_tool(() => {
-    refused = run_command("- --text", input: "rack B: b\nrack A: a failed:A\ngroup g: a b\n")
-    forms = "`rack NAME: BLOCKS`, `group NAME: BLOCKS`, `spare RACK: COUNT` or `failed: RACKS`"
-    expect refused == refusal("line 2: expected {forms}")
-  })
+  forms = "`rack NAME: BLOCKS`, `group NAME: BLOCKS`, `spare RACK: COUNT` or `failed: RACKS`"
+  expect_mistake("rack B: b\nrack A: a failed:A\ngroup g: a b\n", "line 2: expected {forms}")
 }
 
 test "a number that is written with a # isn't read as a comment" with scenarios {
@@ -103,10 +111,7 @@ test "a number that is written with a # isn't read as a comment" with scenarios 
   )
 
   advice = "write a number without #, or put a space after # to begin a comment"
-  with_tool(() => {
-    expect run_command("- --text {options}", input: input)
-      == refusal("line {line_number}: {advice}")
-  })
+  expect_mistake(input, "line {line_number}: {advice}", options)
 }
 
 test "comments and names that only resemble a number with a # still get a plan" with scenarios {
@@ -124,9 +129,7 @@ test "comments and names that only resemble a number with a # still get a plan" 
 
     """
 
-  with_tool(() => {
-    expect run_command("- --text", input: input) == CommandResult { stdout }
-  })
+  expect_text(input, stdout)
 }
 
 test "a wrong spare line is refused with its number" with scenarios {
@@ -139,9 +142,7 @@ test "a wrong spare line is refused with its number" with scenarios {
     ("rack A: a\nrack B: b\nspare b: 2\nfailed: A\n", "line 3: there is no rack b"),
   )
 
-  with_tool(() => {
-    expect run_command("- --text", input: input) == refusal(message)
-  })
+  expect_mistake(input, message)
 }
 
 test "names that only resemble a failure or each other still get a plan" with scenarios {
@@ -167,9 +168,7 @@ test "names that only resemble a failure or each other still get a plan" with sc
 
     """
 
-  with_tool(() => {
-    expect run_command("- --text", input: input) == CommandResult { stdout }
-  })
+  expect_text(input, stdout)
 }
 
 test "a block moves to the least crowded rack, however little room that has" with scenarios {
@@ -205,9 +204,7 @@ test "a block moves to the least crowded rack, however little room that has" wit
 
     """
 
-  with_tool(() => {
-    expect run_command("- --text", input: input) == CommandResult { stdout }
-  })
+  expect_text(input, stdout)
 }
 
 test "blocks go to the most room left and then the first rack, but keep away from their groups"
@@ -253,9 +250,7 @@ test "blocks go to the most room left and then the first rack, but keep away fro
 
     """
 
-  with_tool(() => {
-    expect run_command("- --text", input: input) == CommandResult { stdout }
-  })
+  expect_text(input, stdout)
 }
 
 test "between equally crowded racks, a block moves to the one with the fewest reads"
@@ -292,9 +287,7 @@ test "between equally crowded racks, a block moves to the one with the fewest re
 
     """
 
-  with_tool(() => {
-    expect run_command("- --text", input: input) == CommandResult { stdout }
-  })
+  expect_text(input, stdout)
 }
 
 test "once the room runs out, a block is rebuilt in its own rack, and stuck blocks use none"
@@ -352,9 +345,7 @@ test "once the room runs out, a block is rebuilt in its own rack, and stuck bloc
 
     """
 
-  with_tool(() => {
-    expect run_command("- --text", input: input) == CommandResult { stdout }
-  })
+  expect_text(input, stdout)
 }
 
 test "--failed decides whose spare room is ignored" with scenarios {
@@ -389,9 +380,7 @@ test "--failed decides whose spare room is ignored" with scenarios {
 
     """
 
-  with_tool(() => {
-    expect run_command("- --text --failed B", input: input) == CommandResult { stdout }
-  })
+  expect_text(input, stdout, options: "--failed B")
 }
 
 test "--failed replaces the failures in the file" with scenarios {
@@ -401,10 +390,7 @@ test "--failed replaces the failures in the file" with scenarios {
     both = run_command("in --text -f B,A")
     expect both.exit_code == 0 and both.stdout.contains("0 rebuilt in 0 waves, 2 stuck")
     expect run_command("in --text -f A -f B") == both
-    expect run_command("in -f A,C") == CommandResult {
-      exit_code: 2,
-      stderr: "repair-cascade: --failed: there is no rack \"C\"\n",
-    }
+    expect run_command("in -f A,C") == refusal(2, "--failed: there is no rack \"C\"")
   })
 }
 
@@ -468,9 +454,7 @@ test "blocks go to the standby rack first, and the last --standby counts" with s
     """
 
   options = each("--standby S", "--standby D --standby S", "--standby nowhere --standby S")
-  with_tool(() => {
-    expect run_command("- --text {options}", input: hall) == CommandResult { stdout }
-  })
+  expect_text(hall, stdout, options)
 }
 
 test "once the standby rack is full, blocks choose among the others" with scenarios {
@@ -514,9 +498,7 @@ test "once the standby rack is full, blocks choose among the others" with scenar
 
     """
 
-  with_tool(() => {
-    expect run_command("- --text --standby S", input: input) == CommandResult { stdout }
-  })
+  expect_text(input, stdout, options: "--standby S")
 }
 
 test "a block moves to an equally crowded standby rack, though that takes more reads"
@@ -551,9 +533,7 @@ test "a block moves to an equally crowded standby rack, though that takes more r
 
     """
 
-  with_tool(() => {
-    expect run_command("- --text --standby S", input: input) == CommandResult { stdout }
-  })
+  expect_text(input, stdout, options: "--standby S")
 }
 
 test "a block passes over the standby rack for a less crowded one" with scenarios {
@@ -592,9 +572,7 @@ test "a block passes over the standby rack for a less crowded one" with scenario
 
     """
 
-  with_tool(() => {
-    expect run_command("- --text --standby S", input: input) == CommandResult { stdout }
-  })
+  expect_text(input, stdout, options: "--standby S")
 }
 
 test "--standby gives a rack no room" with scenarios {
@@ -618,9 +596,7 @@ test "--standby gives a rack no room" with scenarios {
 
     """
 
-  with_tool(() => {
-    expect run_command("- --text --standby S", input: input) == CommandResult { stdout }
-  })
+  expect_text(input, stdout, options: "--standby S")
 }
 
 test "a standby rack that has failed takes no block" with scenarios {
@@ -641,9 +617,7 @@ test "a standby rack that has failed takes no block" with scenarios {
 
     """
 
-  with_tool(() => {
-    expect run_command("- --text --standby S --failed A,S", input: hall) == CommandResult { stdout }
-  })
+  expect_text(hall, stdout, options: "--standby S --failed A,S")
 }
 
 test "an unknown standby rack is reported after a mistake in the input or in --failed"
@@ -651,17 +625,13 @@ test "an unknown standby rack is reported after a mistake in the input or in --f
   mistaken = "rack A: a1\nrack B: b1\nrack S:\ngroup g: a1 b1\nfailed: A\nspare Q: 1\n"
   with_tool(() => {
     expect run_command("- --text --standby Z", input: mistaken)
-      == refusal("line 6: there is no rack Q")
-    expect run_command("- --text --standby s --failed Z", input: hall) == CommandResult {
-      exit_code: 2,
-      stderr: "repair-cascade: --failed: there is no rack \"Z\"\n",
-    }
+      == refusal(1, "line 6: there is no rack Q")
+    expect run_command("- --text --standby s --failed Z", input: hall)
+      == refusal(2, "--failed: there is no rack \"Z\"")
 
     for options in ["--text", "--failed B", "-o new"] {
-      expect run_command("- {options} --standby s", input: hall) == CommandResult {
-        exit_code: 2,
-        stderr: "repair-cascade: --standby: there is no rack \"s\"\n",
-      }
+      expect run_command("- {options} --standby s", input: hall)
+        == refusal(2, "--standby: there is no rack \"s\"")
     }
 
     expect read_file("new") is none
@@ -709,16 +679,16 @@ test "a blank character in a name is refused with its code" with scenarios {
   in_group = "rack A: x # \u{fffc} is fine here\nrack B: y\ngroup g{blank}: x y\nfailed: A\n"
   problem = "a name has U+{code}, which can't be seen"
   with_tool(() => {
-    expect run_command("- --text", input: split) == refusal("line 2: {problem}")
-    expect run_command("-", input: in_group) == refusal("line 3: {problem}")
+    expect run_command("- --text", input: split) == refusal(1, "line 2: {problem}")
+    expect run_command("-", input: in_group) == refusal(1, "line 3: {problem}")
   })
 }
 
 test "a comment can't pass for a failure by rubbing out its #" with scenarios {
-  with_tool(() => {
-    expect run_command("- --text", input: "rack A: a\nrack B: b\ngroup g: a b\n#\u{8}failed: A\n")
-      == refusal("line 4: a comment has a character that can't be printed")
-  })
+  expect_mistake(
+    "rack A: a\nrack B: b\ngroup g: a b\n#\u{8}failed: A\n",
+    "line 4: a comment has a character that can't be printed",
+  )
 }
 
 test "the text has a right-to-left name just as it was written" with scenarios {
@@ -739,9 +709,7 @@ test "the text has a right-to-left name just as it was written" with scenarios {
 
     """
 
-  with_tool(() => {
-    expect run_command("- --text", input: input) == CommandResult { stdout }
-  })
+  expect_text(input, stdout)
 }
 
 test "a wrong option exits with 2, and draws nothing" with scenarios {
@@ -761,8 +729,7 @@ test "--out saves what would have been printed" with scenarios {
 
 test "--out may not name FILE, and a run that fails saves nothing" with scenarios {
   with_tool(() => {
-    expect run_command("in -o ./in")
-      == CommandResult { exit_code: 2, stderr: "repair-cascade: --out would overwrite the input\n" }
+    expect run_command("in -o ./in") == refusal(2, "--out would overwrite the input")
     expect run_command("- -o in", input: "nonsense").exit_code == 1
     expect read_file("in") == mirror
   })
@@ -784,8 +751,7 @@ test "an input that is refused neither makes nor changes the file that --out nam
 
 test "--out may not name the file that standard input came from" with scenarios {
   with_tool(() => {
-    expect run_command("- -o in", input: mirror)
-      == CommandResult { exit_code: 2, stderr: "repair-cascade: --out would overwrite the input\n" }
+    expect run_command("- -o in", input: mirror) == refusal(2, "--out would overwrite the input")
     expect read_file("in") == mirror
   })
 }
