@@ -103,6 +103,22 @@ test "each mistake is reported with its line" {
 
 const number_with_hash = "write a number without #, or put a space after # to begin a comment"
 
+// Each line mends the mistake that was reported for the one before it, and keeps the others.
+test "of several mistakes on a line, the same one is always reported" {
+  bad_line = complaint_about("shelf C: c1")
+  not_utf8 = [u8(0xff)]
+  expect complaint_about(concat([not_utf8, "shelf\u{a0} #2\u{8}\r."]))
+    == "lines have to end with LF or CR LF"
+  expect complaint_about(concat([not_utf8, "shelf\u{a0} #2\u{8}"])) == "the text isn't UTF-8"
+  expect complaint_about("shelf\u{a0} #2\u{8}") == "a comment has a character that can't be printed"
+  expect complaint_about("shelf\u{a0} #2") == number_with_hash
+  expect complaint_about("shelf\u{a0}") == bad_line
+  expect complaint_about("shelf\u{a0} C: c: \u{0}") == "a name has U+00A0, which can't be seen"
+  expect complaint_about("shelf C: c: \u{0}") == bad_line
+  expect complaint_about("rack C: c: \u{0}") == "a name has a character that can't be printed"
+  expect complaint_about("rack C: c:") == bad_line
+}
+
 test "a # before any number on any kind of line is refused, and never drops that number" {
   head = each("failed", "rack 1", "group 2", "spare 3")
   numbers = ["40", "5", "06"].first_items(each(1..=3)).join(each(" ", "\t", ",", ", "))

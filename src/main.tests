@@ -101,6 +101,29 @@ test "--failed finds a rack however its accent is spelled" {
   expect cluster_for("rack {spellings[each(0, 1)]}:", [spellings[each(0, 1)]]).racks[0].has_failed
 }
 
+test "--failed finds a rack that a file with a byte-order mark spells in two ways" with scenarios {
+  input = "\u{feff}rack e\u{301}: x\r\nrack \u{e9}: y\r\nrack B: s,t\r\n"
+    + "group g: x, s\r\ngroup h: y x t\r\nfailed: B\r\n"
+
+  stdout = """
+    Failed: rack \u{e9}
+    2 blocks missing: 2 rebuilt in 2 waves, 0 stuck under this method
+    3 blocks fetched, 2 across racks (each block counts once)
+
+    Wave 1: 1 repair, 1 new fetch
+      x in rack \u{e9}, by group g
+        from other racks: s
+
+    Wave 2: 1 repair, 2 new fetches
+      y in rack \u{e9}, by group h
+        from other racks: t
+        from the same rack: x
+
+    """
+
+  expect_text(input, stdout, options: "--failed ' \u{e9} '")
+}
+
 test "--standby reads a name as --failed does, but takes just one" {
   expect cluster_for(mirror, [], each("B", " B\t")).standby == 1
   expect cluster_for(mirror, [], each("b", "", "B,", "A,B", "A B")) fails :bad_option(_)

@@ -69,6 +69,15 @@ command = [os.environ["PROGRAM"], "-", "--text", "-o", os.ttyname(terminal)]
 subprocess.run(command, stdin=terminal, check=True, timeout=60)
 END
 
+# A link to itself can't be looked at. That is a failure to write, so a mistake comes first.
+ln -s loop loop && echo nonsense > mistaken
+for route in by_{name,redirect,pipe}; do
+  rm in && cp mistaken in && $route -o loop 2> err
+  [ $? = 1 ] || complain "$route -o loop: the mistake wasn't reported"
+  cp original in && $route -o loop 2> err
+  [ $? = 3 ] && [ -L loop ] || complain "$route -o loop: the link wasn't reported"
+done
+
 # An empty file, as from mktemp, is replaced like any other.
 : > empty
 by_pipe -o empty && cmp -s empty picture || complain "an empty file wasn't replaced"

@@ -20,6 +20,19 @@ test "a mistake on a line is reported ahead of the lack of racks" with scenarios
   })
 }
 
+test "a line that can't be read is reported first, then a rack's line, and then any other"
+    with scenarios {
+  (input, message) = each(
+    (
+      "rack A: a a\nshelf B: b #2\u{8}\n",
+      "line 2: a comment has a character that can't be printed",
+    ),
+    ("group g: a nowhere\nrack A: a\nrack B: a\n", "line 3: block a is already in rack A"),
+  )
+
+  expect_mistake(input, message)
+}
+
 test "a rack with no blocks and no failure is enough for a plan" with scenarios {
   all_clear = """
     No rack has failed

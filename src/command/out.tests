@@ -39,3 +39,19 @@ test "--out may not name the file that standard input came from" with scenarios 
     expect read_file("in") == mirror
   })
 }
+
+test "--out may not name a copy of the input" with scenarios {
+  with_tool(() => {
+    write_file("copy.txt", mirror)
+    expect run_command("{each("-", "in")} -o copy.txt", input: mirror)
+      == refusal(2, "--out would overwrite the input")
+    expect read_file("copy.txt") == mirror
+  })
+}
+
+test "an unknown rack is reported ahead of an --out that names FILE" with scenarios {
+  with_tool(() => {
+    expect run_command("in -o ./in --standby Z") == refusal(2, "--standby: there is no rack \"Z\"")
+    expect read_file("in") == mirror
+  })
+}

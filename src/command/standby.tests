@@ -161,6 +161,44 @@ test "a block passes over the standby rack for a less crowded one" with scenario
   expect_text(input, stdout, options: "--standby S")
 }
 
+test "a block that moved to the standby rack in an earlier wave crowds it" with scenarios {
+  input = """
+    rack A: x y
+    rack B: b
+    rack C: c
+    rack D:
+    rack S:
+    group g: x b
+    group h: x y c
+    spare D: 9
+    spare S: 9
+    failed: A
+
+    """
+
+  stdout = """
+    Failed: rack A
+    2 blocks missing: 2 rebuilt in 2 waves, 0 stuck under this method
+    3 blocks fetched, 3 across racks (each block counts once)
+    Spare room: 2 moved, 0 of them crowded, 0 with no room
+
+    Wave 1: 1 repair, 1 new fetch
+      x from rack A to rack S, by group g
+        from other racks: b
+
+    Wave 2: 1 repair, 2 new fetches
+      y from rack A to rack D, by group h
+        from other racks: x c
+
+    Spare room used
+      rack D: 1 of 9
+      rack S: 1 of 9
+
+    """
+
+  expect_text(input, stdout, options: "--standby S")
+}
+
 test "--standby gives a rack no room" with scenarios {
   input = """
     rack A: a1
