@@ -4,6 +4,8 @@
 //     group g: a1 b1 c1  # a parity group
 //     spare C: 5         # a rack's room for more blocks
 //     failed: A          # the racks that failed
+part statements
+
 import unicode
 import ./cluster { Block, BlockId, Cluster, Group, Rack, RackId, Room, max_room }
 
@@ -57,43 +59,30 @@ fn Problem.message(self) -> Text {
   }
 }
 
-type Subject = rack(Text) | group(Text) | spare(rack: Text, Room) | failed
-
-// A line, with the names that follow its colon.
-type Statement { line_number: Int, subject: Subject, names: List<Text> }
-
-const separators = ascii_set(" \t,")
-const blanks = ascii_set(" \t")
-const byte_order_mark = "\u{feff}"
-
-// An editor may begin a new line at one of these, so a comment mustn't hide what follows it.
-const odd_line_breaks = ["\r", "\u{b}", "\u{c}", "\u{85}", "\u{2028}", "\u{2029}"]
-
-// A terminal acts on these, so a comment with a backspace in it could show as some other line.
-const controls = ascii_set_where(byte => byte is 0..=0x1f | 0x7f).without("\t")
-
+// Only the first mistake is reported. Every line is read before any name is looked up, so a line
+// that can't be read comes first, wherever it is.
 pub fn parse(input: [u8]) -> Cluster {
-  claim if succeeds { marks_the_failed_racks(result.racks, statements_in(input)) }
-  claim if succeeds { gives_the_spare_room(result.racks, statements_in(input)) }
+  claim if succeeds { marks_the_failed_racks(result.racks, lines_in(input)) }
+  claim if succeeds { gives_the_spare_room(result.racks, lines_in(input)) }
   claim if succeeds { not result.racks.is_empty() }
   claim if succeeds { differ_by_more_than_case(result.racks) }
   claim if succeeds { result.standby is none }
 
-  cluster_from(statements_in(input))
+  cluster_from(lines_in(input))
 }
 
 spec fn names_as_failed(statement: Statement, rack: Text) -> Bool {
-  statement.subject is :failed and statement.names.has(rack)
+  statement is :failed(names) and names.has(rack)
 }
 
 // A rack is marked if and only if a `failed:` line names it, and each such name is a rack's.
-spec fn marks_the_failed_racks(racks: [Rack], statements: [Statement]) -> Bool {
+spec fn marks_the_failed_racks(racks: [Rack], lines: [Line]) -> Bool {
   (every rack in racks {
-    rack.has_failed == any statement in statements { names_as_failed(statement, rack.name) }
+    rack.has_failed == any line in lines { names_as_failed(line.statement, rack.name) }
   })
-    and every statement in statements {
-      every name in statement.names {
-        if statement.subject is :failed {
+    and every line in lines {
+      if line.statement is :failed(names) {
+        every name in names {
           any rack in racks { rack.name == name }
         }
       }
@@ -101,17 +90,17 @@ spec fn marks_the_failed_racks(racks: [Rack], statements: [Statement]) -> Bool {
 }
 
 spec fn gives_room(statement: Statement, rack: Rack) -> Bool {
-  statement.subject is :spare(name, room) and rack.name == name and rack.spare == room
+  statement is :spare(name, room) and rack.name == name and rack.spare == room
 }
 
 // A rack has room only if a spare line gives it that much, and each spare line is obeyed.
-spec fn gives_the_spare_room(racks: [Rack], statements: [Statement]) -> Bool {
+spec fn gives_the_spare_room(racks: [Rack], lines: [Line]) -> Bool {
   (every rack in racks {
-    rack.spare is none or any statement in statements { gives_room(statement, rack) }
+    rack.spare is none or any line in lines { gives_room(line.statement, rack) }
   })
-    and every statement in statements {
-      if statement.subject is :spare(_, _) {
-        any rack in racks { gives_room(statement, rack) }
+    and every line in lines {
+      if line.statement is :spare(_, _) {
+        any rack in racks { gives_room(line.statement, rack) }
       }
     }
 }
@@ -122,121 +111,24 @@ spec fn differ_by_more_than_case(racks: [Rack]) -> Bool {
   }
 }
 
-fn statements_in(input: [u8]) -> List<Statement> {
-  var statements = List<Statement>(), line_number = 0
-  for line in (input.strip_prefix(byte_order_mark) else input).split('\n') {
-    line_number += 1
-    statement = parse_line(line.trim(), line_number) catch problem {
-      fail Mistake { line_number, problem }
-    }
-
-    if statement is some(found) { statements.push(found) }
-  }
-
-  statements
-}
-
-fn cluster_from(take statements: List<Statement>) -> Cluster {
-  claim if succeeds { marks_the_failed_racks(result.racks, old statements) }
-  claim if succeeds { gives_the_spare_room(result.racks, old statements) }
+fn cluster_from(take lines: List<Line>) -> Cluster {
+  claim if succeeds { marks_the_failed_racks(result.racks, old lines) }
+  claim if succeeds { gives_the_spare_room(result.racks, old lines) }
 
   // Racks go first, since the other lines refer to them and to their blocks.
   var draft = Draft {}
-  racks_first = statements.sorted_by(statement => statement.subject is not :rack(_))
-  for index, statement in racks_first {
+  racks_first = lines.sorted_by(line => line.statement is not :rack(_, _))
+  for index, line in racks_first {
     invariant marks_the_failed_racks(draft.racks, racks_first[..index])
     invariant gives_the_spare_room(draft.racks, racks_first[..index])
 
-    draft.add(statement) catch problem {
-      fail Mistake { line_number: statement.line_number, problem }
-    }
+    draft.add(line.statement) catch problem { fail Mistake { line_number: line.number, problem } }
   }
 
   // Otherwise an export that died would look like a cluster in which nothing has failed.
   if draft.racks.is_empty() { fail Mistake { line_number: none, problem: :no_racks } }
 
   Cluster { racks: draft.racks, blocks: draft.blocks, groups: draft.groups }
-}
-
-// Returns none if the line is blank or is only a comment.
-fn parse_line(line: [u8], line_number: Int) -> Statement? {
-  words = without_comment(line)
-  comment = line[words.size..]
-  if odd_line_breaks.any(mark => comment.contains(mark)) { fail Problem.odd_line_break }
-
-  text = words.utf8() else fail Problem.not_utf8
-  if comment.find_in(controls) is not none { fail Problem.unprintable_comment }
-  if text.is_blank() { return none }
-
-  // Otherwise `failed: 1, #2` would quietly leave rack 2 up.
-  if comment.get(1) is some(first) and first.is_digit() { fail Problem.number_with_hash }
-
-  (head, some(tail)) = text.cut(':') else fail Problem.bad_line
-  subject: Subject = match names_in(head) {
-    ["rack", name] => :rack(name)
-    ["group", name] => :group(name)
-    ["spare", name] => return Statement {
-      line_number,
-      subject: :spare(name, room_in(tail)),
-      names: [],
-    }
-    ["failed"] => :failed
-    else => fail Problem.bad_line
-  }
-
-  // Otherwise `rack hall:7: a` would quietly put the blocks `7:` and `a` in a rack called `hall`.
-  names = names_in(tail)
-  if names.any(name => name.ends_with(":")) { fail Problem.bad_line }
-
-  // A failure that ran into a rack's line would become a block. Other lines look their names up.
-  if subject is :rack(_) and names.any(name => name.starts_with("failed:")) {
-    fail Problem.bad_line
-  }
-
-  Statement { line_number, subject, names }
-}
-
-// A comma isn't a separator here, since `1,` may be what is left of `1,000`.
-fn room_in(text: Str) -> Room {
-  number = text.trim_chars(blanks).parse_digits(10) else fail Problem.bad_room
-  Room.of(number) else fail Problem.bad_room
-}
-
-// A # inside a word, as in disk#3 or osd:#7, is part of the name. Only the first colon ends a word.
-fn without_comment(line: [u8]) -> [u8] {
-  colon = line.find(':')
-  for at, byte in line {
-    if byte == '#' and (at == 0 or colon == at - 1 or separators.has(line[at - 1])) {
-      return line[..at]
-    }
-  }
-
-  line
-}
-
-// Two names that differ only in a way that can't be seen would split one rack into two, of which
-// only one fails. So an invisible character is refused, and an accent is given one spelling.
-fn names_in(text: Str) -> List<Text> {
-  var names = List<Text>()
-  for name in text.split_in(separators) {
-    for c in name.chars {
-      if is_unprintable(c) { fail Problem.unprintable }
-      if is_invisible(c) { fail Problem.invisible(c) }
-    }
-
-    if not name.is_empty() { names.push(unicode.nfc(name)) }
-  }
-
-  names
-}
-
-// An SVG file can't hold U+FFFE or U+FFFF, even escaped.
-fn is_unprintable(c: Char) -> Bool { c.is_unsafe_to_print() or Int(c) is 0xfffe | 0xffff }
-
-// No property in Unicode marks the empty Braille pattern, the three annotation marks, the stand-in
-// for an object or the null notehead, but fonts draw them as blanks too.
-fn is_invisible(c: Char) -> Bool {
-  c.is_space() or unicode.is_default_ignorable(c) or Int(c) is 0x2800 | 0xfff9..=0xfffc | 0x1d159
 }
 
 // A cluster as it's being read.
@@ -252,11 +144,11 @@ type Draft {
   claim every id, rack in @racks { @rack_ids.get(rack.name.lower_ascii()) == id }
 
 fn Draft.add(edit self, statement: Statement) {
-  match statement.subject {
-    :rack(name) => @add_to_rack(name, statement.names)
-    :group(name) => @add_group(name, statement.names)
+  match statement {
+    :rack(name, blocks) => @add_to_rack(name, blocks)
+    :group(name, members) => @add_group(name, members)
     :spare(name, room) => @give_room(name, room)
-    :failed => @mark_failed(statement.names)
+    :failed(racks) => @mark_failed(racks)
   }
 }
 
