@@ -1,4 +1,6 @@
 // The command: reads a cluster's description, and draws the plan to repair it.
+part input_protection
+
 import cli
 import io
 import system { Stdin }
@@ -26,8 +28,6 @@ Options is cli.Cli {
 // The ways that a run can fail. Each one holds the message for the user.
 type Failure = bad_description(Text) | bad_option(Text) | read_failed(Text) | write_failed(Text)
 
-const would_overwrite = "--out would overwrite the input"
-
 // Nothing is printed or saved unless the input was accepted, and described at least one rack.
 claim before io.save_or_print(_, _) {
   any cluster_for(_, _, _) returned cluster { not cluster.racks.is_empty() }
@@ -38,7 +38,7 @@ claim never uses Stdout except [cli.read, cli.report, io.save_or_print]
 
 fn run(options: Options) {
   // What is written is the text or the picture of the plan for this input and these options.
-  claim before write_output(_, _, written) {
+  claim before write_output(_, written) {
     any read_input(_) returned input {
       cluster_for(input, options.failed, options.standby) returns cluster
         and written
@@ -50,31 +50,21 @@ fn run(options: Options) {
     }
   }
 
-  // This goes first, since what is left of a file that was partly read may not be a description.
-  if options.file.path() is none and options.out is some(out) and is_on_stdin(out.path()) {
-    fail Failure.bad_option(would_overwrite)
-  }
-
+  protect_input_before_reading(options)
   described = read_input(options.file)
   plan = Plan(cluster_for(described, options.failed, options.standby))
   output = if options.text { report.text_of(plan) } else { picture.svg_of(plan) }
-  write_output(options, described, output) catch io.Error(e) { fail Failure.write_failed("{e}") }
-}
-
-// Returns true if `target` is a regular file, and standard input is redirected from it.
-fn is_on_stdin(target: Path) -> Bool {
-  // A target that can't be looked at is reported by write_output, after any mistake in the input.
-  found = io.stat(target) catch _ { none }
-  some(stat) = found else return false
-  if stat.kind is not :file { return false }
-
-  // This needs no access to the file's folder, but only answers while none of it has been read.
-  if Stdin.stat_file() is :ok(source) { return source.is_same_file(stat) }
-  io.is_same_file(target, "/dev/stdin") catch e { fail Failure.read_failed("{e}") }
+  protect_input_before_writing(options, described)
+  write_output(options, output)
 }
 
 fn read_input(file: cli.FileOrDash) -> List<u8> {
   io.reader_or_stdin(file.path()).read_all() catch e { fail Failure.read_failed("{e}") }
+}
+
+fn write_output(options: Options, output: Str) {
+  out = options.out?.path()
+  io.save_or_print(out, add => add(output)) catch e { fail Failure.write_failed("{e}") }
 }
 
 // `failed` has the value of each --failed.
@@ -127,23 +117,6 @@ fn rack_names(lists: [Text]) -> List<Text> {
 
 // Accents are spelled as they are in a cluster that has been read.
 fn rack_name(typed: Str) -> Text { unicode.nfc(typed.trim()) }
-
-fn write_output(options: Options, input: [u8], output: Str) {
-  out = options.out?.path()
-  if out is some(target) and is_the_input(target, options.file, input) {
-    fail Failure.bad_option(would_overwrite)
-  }
-
-  io.save_or_print(out, add => add(output))
-}
-
-fn is_the_input(target: Path, file: cli.FileOrDash, input: [u8]) -> Bool {
-  if file.path() is some(source) and io.is_same_file(target, source) { return true }
-
-  // A pipe doesn't say which file fed it, so that file is known only by what it holds.
-  stat = io.stat(target) else return false
-  stat.kind is :file and stat.size == input.size and io.read(target) == input
-}
 
 fn report_error(exit_code: u8, message: Str) -> u8 {
   io.report(exit_code, "repair-cascade: {system.unquoted_line(message)}")
