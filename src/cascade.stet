@@ -52,8 +52,11 @@ pub fn fates_of(cluster: Cluster) -> List<Fate> {
   var changed = Set<GroupId>()
   for group in 0..cluster.groups.size { changed.add(group) }
 
+  // This only breaks ties between groups, which can't wait for the plan to count its read totals.
+  var already_read = Set<BlockId>()
+
   var margins = List.filled(cluster.groups.size, Margins {})
-  var spares = Spares(cluster, groups_of), fetched = Set<BlockId>(), wave = 1
+  var spares = Spares(cluster, groups_of), wave = 1
   proof agree_at_first(spares, cluster, fates)
   while not changed.is_empty() {
     invariant spares.agrees_with(cluster, fates)
@@ -70,7 +73,7 @@ pub fn fates_of(cluster: Cluster) -> List<Fate> {
       changed,
       edit fates,
       edit spares,
-      edit fetched,
+      edit already_read,
       edit margins,
     )
     next = groups_holding(rebuilt, groups_of)
@@ -94,7 +97,7 @@ fn run_wave(
   groups: Set<GroupId>,
   edit fates: List<Fate>,
   edit spares: Spares,
-  edit fetched: Set<BlockId>,
+  edit already_read: Set<BlockId>,
   edit margins: [Margins],
 ) -> List<BlockId> {
   proved require fates.size == cluster.blocks.size and margins.size == cluster.groups.size
@@ -144,7 +147,7 @@ fn run_wave(
     spec (spares_before, fates_before) = (spares, fates)
     move = spares.take_place(groups_of[block], offers[block], cluster)
     rack = move?.rack else cluster.blocks[block].rack
-    group = cheapest(offers[block], block, rack, cluster, fates, fetched)
+    group = cheapest(offers[block], block, rack, cluster, fates, already_read)
     proof costs_are_settled(wave, cluster, old fates, fates)
     prove is_best_group(group, block, rack, cluster, old fates, wave)
     fates[block] = :rebuilt(wave, group, move)
@@ -157,7 +160,7 @@ fn run_wave(
       cluster,
       fates_before,
     )
-    fetched.extend(cluster.groups[group].members.filter(member => member != block))
+    already_read.extend(cluster.groups[group].members.filter(member => member != block))
   }
 
   blocks
@@ -255,14 +258,14 @@ fn only_missing(members: [BlockId], fates: [Fate], wave: Int) -> BlockId? {
 }
 
 // Chooses the group with the fewest reads from outside `rack`. A tie goes to the one with the
-// fewest blocks that no repair has fetched yet, and then to the first in the input.
+// fewest blocks that no repair has read yet, and then to the first in the input.
 fn cheapest(
   groups: [GroupId],
   block: BlockId,
   rack: RackId,
   cluster: Cluster,
   fates: [Fate],
-  fetched: Set<BlockId>,
+  already_read: Set<BlockId>,
 ) -> GroupId {
   proved require fates.size == cluster.blocks.size and groups.size > 0
   proved require every group in groups { group < cluster.groups.size }
@@ -279,7 +282,7 @@ fn cheapest(
       member != block and rack_holding(member, cluster, fates) != rack
     })
 
-    new_reads = members.count(member => member != block and not fetched.has(member))
+    new_reads = members.count(member => member != block and not already_read.has(member))
     (cross_rack_reads, new_reads, group)
   })
 

@@ -15,7 +15,8 @@ pub data Read {
 pub data Repair { block: BlockId, group: GroupId, reads: List<Read> }
 pub data Wave { number: Int, repairs: List<Repair> }
 
-// These are sets so that a block counts once, however many repairs read it.
+// The read totals are the sizes of these sets, which are filled as the waves' reads are listed. So
+// a block counts once, however many repairs read it.
 pub data Fetched {
   blocks: Set<BlockId> = Set(),
   across_racks: Set<BlockId> = Set(),  // Those that some repair in another rack reads.
@@ -48,10 +49,10 @@ pub fn Plan.new(take cluster: Cluster) -> Plan {
   claim result.cluster == old cluster and result.fates == cascade.fates_of(old cluster)
 
   fates = cascade.fates_of(cluster)
-  waves = waves_of(cluster, fates)
+  (waves, fetched) = waves_of(cluster, fates)
   proof no_wave_is_empty(waves, cluster, fates)
-  fetched = fetched_by(cluster, fates)
-  proof new_fetches_add_up(waves, fetched, cluster, fates)
+  proof totals_follow_the_fates(waves, fetched, cluster, fates)
+  proof new_fetches_add_up(waves, fetched)
   leftovers = knots.leftovers_of(cluster, fates)
   Plan { cluster, fates, waves, fetched, leftovers }
 }
@@ -99,25 +100,25 @@ pub fn Wave.new_fetch_count(self) -> Int {
   @repairs.sum(repair => repair.reads.count(source => not source.is_repeat))
 }
 
-fn waves_of(cluster: Cluster, fates: [Fate]) -> List<Wave> {
+fn waves_of(cluster: Cluster, fates: [Fate]) -> (List<Wave>, Fetched) {
   proved require fits(fates, cluster)
-  claim lists_only_the_repairs(result, cluster, fates)
-  claim lists_every_repair(result, fates)
-  claim marks_the_repeats(all_reads(result))
-  claim result.sum(wave => wave.repairs.size) == fates.count(fate => fate is :rebuilt(_, _, _))
-  claim if result.last() is some(last) { last.repairs.size > 0 }
+  claim lists_only_the_repairs(result.0, cluster, fates)
+  claim lists_every_repair(result.0, fates)
+  claim is_tally_of(result.1, all_reads(result.0))
+  claim result.0.sum(wave => wave.repairs.size) == fates.count(fate => fate is :rebuilt(_, _, _))
+  claim if result.0.last() is some(last) { last.repairs.size > 0 }
 
-  var waves = List<Wave>(), seen = Set<BlockId>()
+  var waves = List<Wave>(), fetched = Fetched {}
   schedule = blocks_by_wave(fates)
   for index, blocks in schedule {
     invariant waves.size == index
     invariant waves.sum(wave => wave.repairs.size) == schedule[..index].sum(done => done.size)
 
-    wave = wave_of(index + 1, blocks, cluster, fates, edit seen, proof_only(all_reads(waves)))
+    wave = wave_of(index + 1, blocks, cluster, fates, edit fetched, proof_only(all_reads(waves)))
     waves.push(wave)
   }
 
-  waves
+  (waves, fetched)
 }
 
 fn blocks_by_wave(fates: [Fate]) -> List<List<BlockId>> {
@@ -142,28 +143,28 @@ fn blocks_by_wave(fates: [Fate]) -> List<List<BlockId>> {
   schedule
 }
 
-// `seen` has the blocks of the `earlier` reads.
+// `fetched` has the blocks of the `earlier` reads.
 fn wave_of(
   number: Int,
   blocks: [BlockId],
   cluster: Cluster,
   fates: [Fate],
-  edit seen: Set<BlockId>,
+  edit fetched: Fetched,
   earlier: ProofOnly<List<Read>>,
 ) -> Wave {
-  proved require has_seen(seen, earlier)
+  proved require is_tally_of(fetched, earlier)
   proved require fits(fates, cluster)
   proved require every block in blocks { is_rebuilt_in(number, block, fates) }
   claim is_wave_of(result, number, blocks, cluster, fates)
-  claim has_seen(seen, earlier + reads_of(result.repairs))
+  claim is_tally_of(fetched, earlier + reads_of(result.repairs))
 
   var repairs = List<Repair>()
   for index, block in blocks {
-    invariant repairs.size == index and has_seen(seen, earlier + reads_of(repairs))
+    invariant repairs.size == index and is_tally_of(fetched, earlier + reads_of(repairs))
 
     :rebuilt(_, group, _) = fates[block] else panic("a wave only has blocks that are rebuilt")
     repair =
-      repair_of(block, group, cluster, fates, edit seen, proof_only(earlier + reads_of(repairs)))
+      repair_of(block, group, cluster, fates, edit fetched, proof_only(earlier + reads_of(repairs)))
     repairs.push(repair)
   }
 
@@ -175,51 +176,28 @@ fn repair_of(
   group: GroupId,
   cluster: Cluster,
   fates: [Fate],
-  edit seen: Set<BlockId>,
+  edit fetched: Fetched,
   earlier: ProofOnly<List<Read>>,
 ) -> Repair {
-  proved require has_seen(seen, earlier)
+  proved require is_tally_of(fetched, earlier)
   proved require fates.size == cluster.blocks.size
   proved require block < cluster.blocks.size and group < cluster.groups.size
   claim result.block == block and result.group == group
   claim reads_the_other_members(result, cluster, fates)
-  claim has_seen(seen, earlier + result.reads)
+  claim is_tally_of(fetched, earlier + result.reads)
 
   var reads = List<Read>()
   sources = cluster.groups[group].members.filter(member => member != block)
   for index, source in sources {
-    invariant reads.size == index and has_seen(seen, earlier + reads)
+    invariant reads.size == index and is_tally_of(fetched, earlier + reads)
 
     is_cross_rack = crosses_racks(source, block, cluster, fates)
-    is_repeat = not seen.add(source)
+    is_repeat = not fetched.blocks.add(source)
+    if is_cross_rack { fetched.across_racks.add(source) }
     reads.push(Read { block: source, is_cross_rack, is_repeat })
   }
 
   Repair { block, group, reads }
-}
-
-fn fetched_by(cluster: Cluster, fates: [Fate]) -> Fetched {
-  proved require fates.size == cluster.blocks.size
-  claim holds_what_is_read(result, cluster, fates)
-
-  var fetched = Fetched {}
-  for block, fate in fates {
-    :rebuilt(_, group, _) = fate else continue
-    spec before = fetched.across_racks
-    members = cluster.groups[group].members
-    for at, source in members {
-      invariant every other: BlockId {
-        fetched.across_racks.has(other)
-          == (before.has(other)
-            or (members[..at].has(other) and feeds_across_racks(other, block, cluster, fates)))
-      }
-
-      if source != block { fetched.blocks.add(source) }
-      if crosses_racks(source, block, cluster, fates) { fetched.across_racks.add(source) }
-    }
-  }
-
-  fetched
 }
 
 fn crosses_racks(source: BlockId, target: BlockId, cluster: Cluster, fates: [Fate]) -> Bool {

@@ -49,51 +49,83 @@ spec fn has_seen(seen: Set<BlockId>, reads: [Read]) -> Bool {
   marks_the_repeats(reads) and holds_the_blocks_of(seen, reads)
 }
 
-proof fn new_fetches_add_up(waves: [Wave], fetched: Fetched, cluster: Cluster, fates: [Fate]) {
+spec fn is_tally_of(fetched: Fetched, reads: [Read]) -> Bool {
+  has_seen(fetched.blocks, reads) and every block: BlockId {
+    fetched.across_racks.has(block)
+      == any source in reads { source.block == block and source.is_cross_rack }
+  }
+}
+
+proof fn totals_follow_the_fates(waves: [Wave], fetched: Fetched, cluster: Cluster, fates: [Fate]) {
   require lists_only_the_repairs(waves, cluster, fates), lists_every_repair(waves, fates)
-  require holds_what_is_read(fetched, cluster, fates), marks_the_repeats(all_reads(waves))
-  claim waves.sum(wave => new_fetches_in(wave)) == fetched.blocks.size
+  require is_tally_of(fetched, all_reads(waves))
+  claim holds_what_is_read(fetched, cluster, fates)
 
   prove every block: BlockId {
-    fetched.blocks.has(block) == any source in all_reads(waves) { source.block == block }
+    fetched.blocks.has(block)
+      == any target in 0..fates.size { feeds(block, target, cluster, fates) }
   } by {
     reads_are_what_feeds(block, waves, cluster, fates)
-    all_reads_has(block, waves)
+    all_reads_has(block, :any_rack, waves)
   }
 
-  one_new_fetch_each(fetched.blocks, all_reads(waves))
-  sum_of_waves(waves)
+  prove every block: BlockId {
+    fetched.across_racks.has(block)
+      == any target in 0..fates.size { feeds_across_racks(block, target, cluster, fates) }
+  } by {
+    reads_are_what_feeds(block, waves, cluster, fates)
+    all_reads_has(block, :another_rack, waves)
+  }
 }
 
-spec fn is_read_by(block: BlockId, repair: Repair) -> Bool {
+// Which reads a total counts.
+type Origin = any_rack | another_rack
+
+spec fn has_read(block: BlockId, origin: Origin, reads: [Read]) -> Bool {
+  any source in reads {
+    source.block == block and (origin is :any_rack or source.is_cross_rack)
+  }
+}
+
+spec fn is_read_by(block: BlockId, origin: Origin, repair: Repair) -> Bool {
   opaque
-  any source in repair.reads { source.block == block }
+  has_read(block, origin, repair.reads)
 }
 
-spec fn is_read_in(block: BlockId, waves: [Wave]) -> Bool {
+spec fn is_read_in(block: BlockId, origin: Origin, waves: [Wave]) -> Bool {
   any wave in waves {
-    any repair in wave.repairs { is_read_by(block, repair) }
+    any repair in wave.repairs { is_read_by(block, origin, repair) }
   }
 }
 
 proof fn reads_are_what_feeds(block: BlockId, waves: [Wave], cluster: Cluster, fates: [Fate]) {
   require lists_only_the_repairs(waves, cluster, fates), lists_every_repair(waves, fates)
-  claim is_read_in(block, waves)
+  claim is_read_in(block, :any_rack, waves)
     == any target in 0..fates.size { feeds(block, target, cluster, fates) }
+  claim is_read_in(block, :another_rack, waves)
+    == any target in 0..fates.size { feeds_across_racks(block, target, cluster, fates) }
 }
 
-proof fn reads_of_has(block: BlockId, repairs: [Repair]) {
-  claim (any source in reads_of(repairs) { source.block == block })
-    == any repair in repairs { is_read_by(block, repair) }
+proof fn reads_of_has(block: BlockId, origin: Origin, repairs: [Repair]) {
+  claim has_read(block, origin, reads_of(repairs))
+    == any repair in repairs { is_read_by(block, origin, repair) }
 }
 
-proof fn all_reads_has(block: BlockId, waves: [Wave]) {
-  claim (any source in all_reads(waves) { source.block == block }) == is_read_in(block, waves)
+proof fn all_reads_has(block: BlockId, origin: Origin, waves: [Wave]) {
+  claim has_read(block, origin, all_reads(waves)) == is_read_in(block, origin, waves)
 
   if waves.last() is some(last) {
-    all_reads_has(block, waves[..waves.size - 1])
-    reads_of_has(block, last.repairs)
+    all_reads_has(block, origin, waves[..waves.size - 1])
+    reads_of_has(block, origin, last.repairs)
   }
+}
+
+proof fn new_fetches_add_up(waves: [Wave], fetched: Fetched) {
+  require is_tally_of(fetched, all_reads(waves))
+  claim waves.sum(wave => new_fetches_in(wave)) == fetched.blocks.size
+
+  one_new_fetch_each(fetched.blocks, all_reads(waves))
+  sum_of_waves(waves)
 }
 
 proof fn one_new_fetch_each(blocks: Set<BlockId>, reads: [Read]) {
