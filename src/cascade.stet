@@ -1,7 +1,9 @@
 // Decides which missing blocks are rebuilt, in which wave, in which rack and from which group.
 part rules, proofs/cascade
 
-import ./cluster { BlockId, Cluster, GroupId, RackId, differ_only_in_room, groups_with }
+import ./cluster {
+  BlockId, Cluster, GroupId, RackId, share_blocks_groups_and_failures, groups_with,
+}
 import ./spares {
   Move, Spares, agree_after_repair, agree_at_first, agreement_keeps_the_rules, is_turn_of,
   keeps_within_the_room, moves_avoid_crowding, moves_favor_the_standby,

@@ -95,8 +95,8 @@ pub spec fn is_with_failed(after: Cluster, before: Cluster, names: [Text]) -> Bo
     }
 }
 
-// They may also differ in which rack's room is filled first.
-pub spec fn differ_only_in_room(a: Cluster, b: Cluster) -> Bool {
+// The two may differ in their spare room, their standby rack and their racks' names.
+pub spec fn share_blocks_groups_and_failures(a: Cluster, b: Cluster) -> Bool {
   a.blocks == b.blocks
     and a.groups == b.groups
     and a.racks.size == b.racks.size

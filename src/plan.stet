@@ -2,7 +2,7 @@
 part plan_rules, proofs/plan
 
 import ./cascade { Fate, rack_holding, site_of }
-import ./cluster { BlockId, Cluster, GroupId, differ_only_in_room }
+import ./cluster { BlockId, Cluster, GroupId, share_blocks_groups_and_failures }
 import ./knots { Leftovers }
 import ./spares { Move, moves_to }
 

@@ -60,18 +60,11 @@ test "following the plan restores the right contents, with the reads that it cou
   expect plan.fetched.across_racks.size == far_reads.size
 }
 
-test "spare room changes neither the waves nor the knots" {
+test "neither spare room nor a standby rack changes the waves or the knots" {
   seed = u64(each(0..300))
-  (plain, roomy) = (Plan(random_cluster(seed)), Plan(random_cluster_with_room(seed)))
-  expect roomy.leftovers == plain.leftovers
-  expect roomy.waves.map(wave => wave.repairs.map(repair => repair.block))
-    == plain.waves.map(wave => wave.repairs.map(repair => repair.block))
-}
-
-test "a standby rack changes neither the waves nor the knots" {
-  cluster = random_cluster_with_standby(u64(each(0..300)))
-  (plain, named) = (Plan(Cluster { ..cluster, standby: none }), Plan(cluster))
-  expect named.leftovers == plain.leftovers
-  expect named.waves.map(wave => wave.repairs.map(repair => repair.block))
+  plain = Plan(random_cluster(seed))
+  other = Plan(each(random_cluster_with_room(seed), random_cluster_with_standby(seed)))
+  expect other.leftovers == plain.leftovers
+  expect other.waves.map(wave => wave.repairs.map(repair => repair.block))
     == plain.waves.map(wave => wave.repairs.map(repair => repair.block))
 }

@@ -110,30 +110,19 @@ pub proof fn cards_give_the_true_cost(plan: Plan, index: Size, repair: Repair) {
   cost_follows_the_routes(repair, plan.cluster, plan.fates)
 }
 
-// The harm to rule out is that adding room delays a repair, or leaves more to untangle. It holds
-// both ways round, since the two plans can be swapped.
-pub proof fn room_changes_no_wave_or_knot(a: Plan, b: Plan) {
-  require differ_only_in_room(a.cluster, b.cluster)
+// The harm to rule out is that adding room, or naming a standby rack, delays a repair or leaves
+// more to untangle. It holds both ways round, since the two plans can be swapped.
+pub proof fn room_and_standby_change_no_wave_or_knot(a: Plan, b: Plan) {
+  require share_blocks_groups_and_failures(a.cluster, b.cluster)
   claim cascade.have_the_same_waves(a.fates, b.fates)
   claim every knot in a.leftovers.knots {
     any other in b.leftovers.knots { knots.have_the_same_blocks(knot, other) }
   }
 
-  cascade.room_changes_no_wave(a.cluster, a.fates, b.cluster, b.fates)
+  cascade.room_and_standby_change_no_wave(a.cluster, a.fates, b.cluster, b.fates)
   prove every knot in a.leftovers.knots {
     any other in b.leftovers.knots { knots.have_the_same_blocks(knot, other) }
   } by {
     knots.knot_is_in_both(knot, a.leftovers, a.cluster, a.fates, b.leftovers, b.cluster, b.fates)
   }
-}
-
-// Nor does naming a standby rack, naming another, or naming none.
-pub proof fn standby_changes_no_wave_or_knot(a: Plan, b: Plan) {
-  require b.cluster == Cluster { ..a.cluster, standby: b.cluster.standby }
-  claim cascade.have_the_same_waves(a.fates, b.fates)
-  claim every knot in a.leftovers.knots {
-    any other in b.leftovers.knots { knots.have_the_same_blocks(knot, other) }
-  }
-
-  room_changes_no_wave_or_knot(a, b)
 }

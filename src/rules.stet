@@ -150,8 +150,8 @@ pub spec fn have_the_same_waves(a: [Fate], b: [Fate]) -> Bool {
   }
 }
 
-pub proof fn room_changes_no_wave(a: Cluster, in_a: [Fate], b: Cluster, in_b: [Fate]) {
-  require differ_only_in_room(a, b), keeps_the_rules(a, in_a), keeps_the_rules(b, in_b)
+pub proof fn room_and_standby_change_no_wave(a: Cluster, in_a: [Fate], b: Cluster, in_b: [Fate]) {
+  require share_blocks_groups_and_failures(a, b), keeps_the_rules(a, in_a), keeps_the_rules(b, in_b)
   claim have_the_same_waves(in_a, in_b)
 
   prove every wave: Int {

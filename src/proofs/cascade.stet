@@ -169,7 +169,10 @@ spec fn are_missing_alike(a: [Fate], b: [Fate], wave: Int) -> Bool {
 }
 
 proof fn waves_begin_alike(wave: Int, a: Cluster, in_a: [Fate], b: Cluster, in_b: [Fate]) {
-  require differ_only_in_room(a, b), keeps_the_rules(a, in_a), keeps_the_rules(b, in_b), wave >= 1
+  require share_blocks_groups_and_failures(a, b),
+    keeps_the_rules(a, in_a),
+    keeps_the_rules(b, in_b),
+    wave >= 1
   claim are_missing_alike(in_a, in_b, wave)
 
   if wave > 1 {
