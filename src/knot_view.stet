@@ -13,7 +13,7 @@ const padding = 16
 pub fn draw(plan: Plan, width: Int) -> Figure {
   var panels = List<Figure>()
   for index, knot in plan.leftovers.knots {
-    panels.push(panel("Knot {index + 1}: {wording.knot_totals(knot)}", tangle(plan, knot)))
+    panels.push(panel(wording.knot_heading(index, knot), tangle(plan, knot)))
   }
 
   if not plan.leftovers.ungrouped.is_empty() {

@@ -110,7 +110,7 @@ fn rack_panel(rack: Rack, room_used: Int, take chips: List<Figure>, max_width: I
   var content = label(:name, if rack.has_failed { "{rack.name} (failed)" } else { rack.name })
   if rack.usable_room() is some(room) {
     share = wording.share_of_room(room_used, room)
-    content.place_below(label(:caption, "Spare room used: {share}"), 2)
+    content.place_below(label(:caption, "{wording.room_heading}: {share}"), 2)
   }
 
   content.place_below(flow(chips, max_width - 2 * panel_padding, 5), 6)

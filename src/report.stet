@@ -10,7 +10,7 @@ pub fn text_of(plan: Plan) -> Text {
   if wording.spare_totals(plan) is some(totals) { text.add("{totals}\n") }
 
   for wave in plan.waves {
-    text.add("\nWave {wave.number}: {wording.wave_totals(wave)}\n")
+    text.add("\n{wording.wave_heading(wave)}: {wording.wave_totals(wave)}\n")
     for repair in wave.repairs { text.add(repair_lines(plan, repair)) }
   }
 
@@ -49,7 +49,7 @@ fn room_lines(plan: Plan) -> Text {
     lines.add("  rack {rack.name}: {wording.share_of_room(used[id], room)}\n")
   }
 
-  if lines.is_empty() { "" } else { "\nSpare room used\n{lines}" }
+  if lines.is_empty() { "" } else { "\n{wording.room_heading}\n{lines}" }
 }
 
 fn stuck_lines(cluster: Cluster, leftovers: Leftovers) -> Text {
@@ -57,7 +57,7 @@ fn stuck_lines(cluster: Cluster, leftovers: Leftovers) -> Text {
   for sentence in wording.stuck_explanation { text.add("  {sentence}\n") }
 
   for index, knot in leftovers.knots {
-    text.add("\nKnot {index + 1}: {wording.knot_totals(knot)}\n")
+    text.add("\n{wording.knot_heading(index, knot)}\n")
     for block in knot.blocks { text.add("  {placed(cluster, block)}\n") }
     for binding in knot.bindings {
       name = cluster.groups[binding.group].name

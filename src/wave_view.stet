@@ -43,7 +43,7 @@ pub fn draw(plan: Plan) -> Figure {
 }
 
 fn heading(wave: Wave) -> Figure {
-  var figure = label(:heading, "Wave {wave.number}")
+  var figure = label(:heading, wording.wave_heading(wave))
   figure.place_below(label(:caption, wording.wave_totals(wave)), 2)
   figure
 }

@@ -1,4 +1,4 @@
-// The sentences that the report and the picture share.
+// The sentences and headings that the report and the picture share.
 import ./cluster { Cluster }
 import ./knots { Binding, Knot }
 import ./plan { Plan, Wave }
@@ -12,6 +12,7 @@ pub const stuck_explanation = [
 ]
 
 pub const ungrouped_heading = "In no parity group"
+pub const room_heading = "Spare room used"
 
 pub fn failure(plan: Plan) -> Text {
   names = plan.cluster.racks.filter(rack => rack.has_failed).map(rack => rack.name)
@@ -48,6 +49,8 @@ pub fn share_of_room(used: Int, room: Int) -> Text {
   "{used.with_commas()} of {room.with_commas()}"
 }
 
+pub fn wave_heading(wave: Wave) -> Text { "Wave {wave.number}" }
+
 pub fn wave_totals(wave: Wave) -> Text {
   repairs = wave.repairs.size.with_noun("repair", "repairs")
   "{repairs}, {wave.new_fetch_count().with_noun("new fetch", "new fetches")}"
@@ -57,8 +60,9 @@ pub fn crowds(cluster: Cluster, move: Move) -> Text {
   "crowds: {move.crowds.map(group => cluster.groups[group].name).join(" ")}"
 }
 
-pub fn knot_totals(knot: Knot) -> Text {
-  "{blocks(knot.blocks.size)} bound by {knot.bindings.size.with_noun("group", "groups")}"
+pub fn knot_heading(index: Size, knot: Knot) -> Text {
+  groups = knot.bindings.size.with_noun("group", "groups")
+  "Knot {index + 1}: {blocks(knot.blocks.size)} bound by {groups}"
 }
 
 pub fn shortfall(cluster: Cluster, binding: Binding) -> Text {
