@@ -5,7 +5,7 @@ pub type RackId = Size
 pub type BlockId = Size
 pub type GroupId = Size
 
-pub const max_room = 1_000_000_000  // This limit comes from the ticket.
+pub const max_room = 1_000_000_000  // The most that a spare line may give, as NOTES.md says.
 pub type Room = Int where 0 <= it <= max_room
 
 pub data Rack {

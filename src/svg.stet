@@ -10,7 +10,7 @@ pub fn document(figure: Figure, title: Str) -> Text {
   width = figure.width + 2 * margin
   height = figure.height + 2 * margin
 
-  // A picture with no spare room has to stay the same file that it was before there was any.
+  // An input without spare lines shows nothing of spare room, even in the styles of its file.
   has_spare_marks = figure.shapes.any(shape => shape is :box(_, :gone | :warning))
   styles: Html = if has_spare_marks { "{style}{spare_style}" } else { style }
   opening: Html = """
