@@ -127,53 +127,31 @@ fn model_move(cluster: Cluster, block: BlockId, usable: [GroupId], racks: [RackI
   Move { rack, crowds }
 }
 
-test "matches a slow model" {
-  var deepest = 0, stuck_count = 0
-  for seed in 0..2_000 {
-    cluster = random_cluster(u64(seed))
-    fates = fates_of(cluster)
-    expect fates == model(cluster)
+fn fates_checked_by_model(cluster: Cluster) -> List<Fate> {
+  fates = fates_of(cluster)
+  expect fates == model(cluster)
+  fates
+}
 
-    for fate in fates {
-      if fate is :rebuilt(wave, _, _) { deepest = max(deepest, wave) }
-      if fate is :stuck { stuck_count += 1 }
-    }
+test "matches a slow model, with and without spare room and a standby rack" {
+  set_time_limit(120s)
+  var plain = List<Fate>(), roomy = List<Fate>(), changed_by_standby = 0
+  for index in 0..2_000 {
+    seed = u64(index)
+    plain += fates_checked_by_model(random_cluster(seed))
+    with_room = fates_checked_by_model(random_cluster_with_room(seed))
+    with_standby = fates_checked_by_model(random_cluster_with_standby(seed))
+    if with_standby != with_room { changed_by_standby += 1 }
+    roomy += with_room
   }
 
   // The samples have to reach the cases that matter.
-  expect deepest >= 6 and stuck_count >= 1_000
-}
-
-test "matches a slow model when racks have spare room" {
-  var clear = 0, crowded = 0, unmoved = 0
-  for seed in 0..2_000 {
-    cluster = random_cluster_with_room(u64(seed))
-    fates = fates_of(cluster)
-    expect fates == model(cluster)
-
-    for fate in fates {
-      :rebuilt(_, _, move) = fate else continue
-      match move {
-        some(made) if made.crowds.is_empty() => clear += 1
-        some(_) => crowded += 1
-        none => unmoved += 1
-      }
-    }
-  }
-
-  expect clear >= 1_000 and crowded >= 1_000 and unmoved >= 1_000
-}
-
-test "matches a slow model when there is a standby rack" {
-  var changed_plans = 0
-  for seed in 0..2_000 {
-    cluster = random_cluster_with_standby(u64(seed))
-    fates = fates_of(cluster)
-    expect fates == model(cluster)
-    if fates != fates_of(Cluster { ..cluster, standby: none }) { changed_plans += 1 }
-  }
-
-  expect changed_plans >= 100
+  expect plain.any(fate => fate is :rebuilt(wave, _, _) and wave >= 6)
+  expect plain.count(fate => fate is :stuck) >= 1_000
+  expect roomy.count(fate => fate is :rebuilt(_, _, some(move)) and move.crowds.is_empty()) >= 1_000
+  expect roomy.count(fate => fate is :rebuilt(_, _, some(move)) and move.crowds.size > 0) >= 1_000
+  expect roomy.count(fate => fate is :rebuilt(_, _, none)) >= 1_000
+  expect changed_by_standby >= 100
 }
 
 test "a standby rack that has failed, or has no room, changes nothing" {
