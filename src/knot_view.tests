@@ -1,32 +1,8 @@
 import ./expected { Expected }
 import ./figure { Rect }
 import ./picture
-import ./samples { each_cluster, random_cluster }
-import ./seeing {
-  boxes, chip_at, chips_where, heading_of, holds, name_at, names_in, touches, wires,
-}
-
-test "each stuck block is drawn once, and wired to each of its groups" {
-  plan = Plan(random_cluster(u64(each(0..200))))
-  figure = draw(plan, 900)
-
-  var stuck = List<Text>(), ties = List<List<Text>>()
-  for id, block in plan.cluster.blocks {
-    if plan.fates[id] != :stuck { continue }
-    stuck.push(block.name)
-    for group in plan.cluster.groups {
-      if group.members.has(id) { ties.push([block.name, group.name]) }
-    }
-  }
-
-  expect boxes(figure, [:stuck]).flat_map(area => names_in(figure, area)).sorted() == stuck.sorted()
-
-  // A sample's blocks begin with b, so they sort before its groups.
-  drawn = wires(figure, [:binds])
-    .map(((start, end)) => { [name_at(figure, start), name_at(figure, end)].sorted() })
-
-  expect drawn.sorted() == ties.sorted()
-}
+import ./samples { each_cluster }
+import ./seeing { boxes, chip_at, chips_where, heading_of, holds, touches, wires }
 
 // `ties` has the two chips that each wire joins.
 data Panel { heading: Text, chips: List<Text>, ties: List<List<Text>> = [] }
@@ -66,5 +42,11 @@ test "the page has a panel for each knot, and one for the stuck blocks that are 
   cluster = each_cluster(200)
   page = picture.page_of(Plan(cluster))
   areas = boxes(page, [:knot_panel]).sorted_by(area => (area.y, area.x))
-  expect areas.map(area => seen_panel(page, area)) == expected_panels(Expected(cluster))
+  truth = Expected(cluster)
+  panels = expected_panels(truth)
+  expect areas.map(area => seen_panel(page, area)) == panels
+
+  // Outside these panels there is no such wire, and a stuck chip only in its rack and the legend.
+  expect wires(page, [:binds]).size == panels.sum(wanted => wanted.ties.size)
+  expect boxes(page, [:stuck]).size == 2 * truth.fates.count(fate => fate is :stuck) + 1
 }

@@ -1,24 +1,7 @@
 import ./expected { Expected, stuck_preface }
 import ./figure { Rect, Skin }
 import ./samples { cluster_of, each_cluster }
-import ./seeing {
-  boxes, chips_where, expect_nothing_hidden, heading_of, holds, names_in, wires, words_in,
-}
-
-test "the racks show each block by its fate" {
-  plan = Plan(cluster_of("rack A: a b; rack S: s t; failed: A; group g: a s"))
-  figure = racks(plan, min_width)
-  (skin, names) = each(
-    (Skin.failed_panel, "A (failed) a b"),
-    (Skin.panel, "S s t"),
-    (Skin.rebuilt, "a"),
-    (Skin.stuck, "b"),
-    (Skin.survivor, "s"),
-    (Skin.unread, "t"),
-  )
-
-  expect boxes(figure, [skin]).flat_map(area => names_in(figure, area)).join(" ") == names
-}
+import ./seeing { boxes, chips_where, expect_nothing_hidden, heading_of, holds, wires, words_in }
 
 test "the page has a panel for each rack, with its failure or its room, and just its blocks" {
   cluster = each_cluster(200)

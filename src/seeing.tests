@@ -18,12 +18,6 @@ pub fn boxes(figure: Figure, skins: [Skin]) -> List<Rect> {
   })
 }
 
-pub fn names_in(figure: Figure, area: Rect) -> List<Text> {
-  figure.shapes.filter_map(shape => {
-    if shape is :label(rect, :name, text) and holds(area, rect) { text } else { none }
-  })
-}
-
 // Returns the labels in the area, from the top down and then from left to right.
 pub fn words_in(figure: Figure, area: Rect) -> Text {
   labels = figure.shapes.filter_map(shape => {
@@ -52,8 +46,6 @@ pub fn wires(figure: Figure, strokes: [Stroke]) -> List<(Point, Point)> {
 
 const chip_skins: List<Skin> = [:survivor, :unread, :rebuilt, :stuck, :gone, :group]
 
-fn chips(figure: Figure) -> List<Rect> { boxes(figure, chip_skins) }
-
 pub fn touches(area: Rect, point: Point) -> Bool {
   holds(area, Rect { x: point.x, y: point.y, width: 0, height: 0 })
 }
@@ -72,12 +64,6 @@ pub fn chips_where(figure: Figure, is_wanted: fn(Rect) -> Bool) -> List<Text> {
 
 pub fn chip_at(figure: Figure, point: Point) -> Text {
   chips_where(figure, area => touches(area, point)).join(" and ")
-}
-
-// Returns the name of the chip that touches this point.
-pub fn name_at(figure: Figure, point: Point) -> Text {
-  touching = chips(figure).filter(area => touches(area, point))
-  touching.flat_map(area => names_in(figure, area)).join(" and ")
 }
 
 // Everything is inside the figure, a shape only covers a box that holds all of it, and no wire
@@ -100,7 +86,7 @@ pub fn expect_nothing_hidden(figure: Figure) {
     drawn.push((rect, is_box))
   }
 
-  obstacles = chips(figure)
+  obstacles = boxes(figure, chip_skins)
   for (start, end) in wires(figure, Stroke.all) {
     height = (end.y - start.y).abs()
     span = Rect { x: start.x, y: min(start.y, end.y), width: end.x - start.x, height }
