@@ -76,6 +76,7 @@ const controls = ascii_set_where(byte => byte is 0..=0x1f | 0x7f).without("\t")
 
 // Returns the first problem that applies. A comment includes its #, and needn't be UTF-8.
 fn problem_in_comment(comment: [u8], follows_words: Bool) -> Problem? {
+  if comment.is_empty() { return none }
   if odd_line_breaks.any(mark => comment.contains(mark)) { return :odd_line_break }
   if comment.find_in(controls) is not none { return :unprintable_comment }
 
