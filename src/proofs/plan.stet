@@ -69,6 +69,7 @@ proof fn totals_follow_the_fates(waves: [Wave], fetched: Fetched, cluster: Clust
     all_reads_has(block, :any_rack, waves)
   }
 
+  // The cross-rack total follows in the same way, from just the reads that cross racks.
   prove every block: BlockId {
     fetched.across_racks.has(block)
       == any target in 0..fates.size { feeds_across_racks(block, target, cluster, fates) }
